@@ -1,0 +1,15 @@
+# Notes
+
+## Open questions about the spec
+- **When does a configuration take effect?** The spec doesn't say. The package assumes Raft's rule, that a member uses the latest configuration in its log, committed or not.
+- **May the group leave the joint stage once its old voters have lost their majority?** Raft would allow it. The spec says that every decision in that stage needs a majority of each set, so the package waits.
+- **What does "caught up" mean?** Here a member has the entry of the current configuration and an entry of the current leader, and is at most `max_lag` entries behind the commit index. The user reports no times, so the lag is counted in entries.
+
+## Rules that must always hold
+1. My group never splits in two: any quorum before a step shares a member with any quorum after it.
+2. At most one configuration change is uncommitted at a time.
+3. During the joint stage, every decision needs a majority of the old voters and a majority of the new.
+4. No step is proposed unless the members that are healthy now could form its quorum.
+5. A newcomer gets a vote only after it has been a learner and has caught up.
+6. A leader never proposes its own removal. It hands over first, to a healthy, caught-up voter that stays.
+7. A group whose members are healthy and caught up isn't kept waiting, and ends with exactly the members that I asked for.
