@@ -1,3 +1,11 @@
 // Steers a consensus group from its current voters to a desired set.
 
 pub module
+
+must only panic explicitly
+
+import ./configuration
+
+pub type Id = configuration.Id
+pub type Configuration = configuration.Configuration
+pub type Invalid = configuration.Invalid

@@ -1,0 +1,96 @@
+// Who belongs to a group, and which of them make a quorum.
+
+import bytes { Bytes }
+import json { Json }
+
+// A member's name. Names are compared byte for byte.
+pub type Id = Text
+
+// The members of a group, as an entry of its log records them.
+pub type Configuration {
+  // In the joint stage, these are the new voters.
+  pub readonly voters: Set<Id>,
+  // The old voters in the joint stage, including those that stay. Otherwise it's empty.
+  pub readonly outgoing: Set<Id>,
+  // These receive the log, and have no vote.
+  pub readonly learners: Set<Id>,
+}
+  claim not @voters.is_empty(), "must have a voter"
+  claim every id in @learners { not @voters.has(id) and not @outgoing.has(id) },
+    "can't have a learner that votes"
+
+pub Configuration is Equal
+pub Configuration is Json, Bytes
+
+// Why some lists of names don't describe a group.
+pub type Invalid = no_voters | listed_twice(Id)
+
+pub Invalid is Shown {
+  fn text(self) -> Text {
+    match self {
+      :no_voters => "a group needs at least one voter"
+      :listed_twice(id) => "{id} is listed twice"
+    }
+  }
+}
+
+// Give `outgoing` only to rebuild a joint configuration from a format of your own.
+pub fn Configuration.new(voters: [Id], learners: [Id] = [], outgoing: [Id] = []) -> Configuration
+    fails Invalid {
+  if voters.is_empty() { fail :no_voters }
+  if learners.first_where(id => voters.has(id) or outgoing.has(id)) is some(id) {
+    fail :listed_twice(id)
+  }
+
+  Configuration { voters: set_of(voters), outgoing: set_of(outgoing), learners: set_of(learners) }
+}
+
+// A repeated name is refused, since it's likely a slip that would leave the group a member short.
+fn set_of(ids: [Id]) -> Set<Id> fails Invalid {
+  claim if succeeds {
+    every id: Id { result.has(id) == ids.has(id) }
+  }
+
+  var set = Set<Id>()
+  for at, id in ids {
+    invariant every other: Id { set.has(other) == ids[..at].has(other) }
+
+    if not set.add(id) { fail :listed_twice(id) }
+  }
+
+  set
+}
+
+pub fn Configuration.is_joint(self) -> Bool { not @outgoing.is_empty() }
+
+// Whether a member has a vote, in either set.
+pub fn Configuration.is_voter(self, id: Str) -> Bool { @voters.has(id) or @outgoing.has(id) }
+
+// Everyone that the leader has to send its log to.
+pub fn Configuration.members(self) -> Set<Id> { @voters.union(@outgoing).union(@learners) }
+
+// Whether these members can decide something, such as an election. Learners and strangers among
+// them count for nothing.
+pub fn Configuration.has_quorum(self, agreeing: Set<Id>) -> Bool {
+  claim result
+    == (2 * @voters.count(id => agreeing.has(id)) > @voters.size
+      and (@outgoing.size == 0 or 2 * @outgoing.count(id => agreeing.has(id)) > @outgoing.size))
+
+  has_majority(@voters, agreeing) and (not @is_joint() or has_majority(@outgoing, agreeing))
+}
+
+fn has_majority(voters: Set<Id>, agreeing: Set<Id>) -> Bool {
+  voters.count(id => agreeing.has(id)) > voters.size / 2
+}
+
+pub Configuration is Shown {
+  fn text(self) -> Text {
+    var text = "voters "
+    if @is_joint() { text.add("{listed(@outgoing)} -> ") }
+    text.add(listed(@voters))
+    if not @learners.is_empty() { text.add("; learners {listed(@learners)}") }
+    text
+  }
+}
+
+pub fn listed(ids: Set<Id>) -> Text { ids.keys().sorted().join(", ") }
