@@ -6,6 +6,9 @@ import json { Json }
 // A member's name. Names are compared byte for byte.
 pub type Id = Text
 
+// A position in the log. The first entry is 1, so 0 stands for an empty log.
+pub type Index = Int where it >= 0
+
 // The members of a group, as an entry of its log records them.
 pub type Configuration {
   // In the joint stage, these are the new voters.
@@ -81,6 +84,62 @@ pub fn Configuration.has_quorum(self, agreeing: Set<Id>) -> Bool {
 
 fn has_majority(voters: Set<Id>, agreeing: Set<Id>) -> Bool {
   voters.count(id => agreeing.has(id)) > voters.size / 2
+}
+
+// The last entry that a quorum holds, given the last one that each member holds. A member that's
+// left out holds none.
+pub fn Configuration.quorum_index(self, progress: Map<Id, Index>) -> Index {
+  claim every index: Index {
+    (index <= result)
+      == (most_hold(@voters, progress, index)
+        and (@outgoing.size == 0 or most_hold(@outgoing, progress, index)))
+  }
+
+  index = majority_index(@voters, progress)
+  if @is_joint() { min(index, majority_index(@outgoing, progress)) } else { index }
+}
+
+fn majority_index(voters: Set<Id>, progress: Map<Id, Index>) -> Index {
+  require not voters.is_empty()
+  claim every index: Index { (index <= result) == most_hold(voters, progress, index) }
+
+  var rising = voters.keys().map(id => progress.get(id) else 0)
+  spec held = rising
+  rising.sort()
+  middle = (rising.size - 1) / 2
+  prove every index: Index {
+    (index <= rising[middle]) == most_hold(voters, progress, index)
+  } by {
+    count_from(rising, middle, index)
+    permutation_filter(rising, held, last => last >= index)
+    prove rising.count(last => last >= index) == held.count(last => last >= index)
+    prove held.count(last => last >= index)
+      == voters.keys().count(id => (progress.get(id) else 0) >= index)
+  }
+
+  rising[middle]
+}
+
+// In a sorted list, one item tells how many of them reach a mark.
+proof fn count_from(rising: [Int], at: Int, mark: Int) {
+  require rising.is_sorted(), 0 <= at < rising.size
+  claim (rising[at] >= mark) == (rising.count(item => item >= mark) >= rising.size - at)
+
+  split = if rising[at] >= mark { at } else { at + 1 }
+  prove rising == rising[..split] + rising[split..]
+  count_join(rising[..split], rising[split..], item => item >= mark)
+  if rising[at] >= mark {
+    prove every item in rising[split..] { item >= mark }
+    prove rising[split..].count(item => item >= mark) == rising.size - split
+  } else {
+    prove every item in rising[..split] { item < mark }
+    count_range(rising[..split], item => item >= mark)
+  }
+}
+
+// Whether more than half of these voters hold the entry at this index.
+pub spec fn most_hold(voters: Set<Id>, progress: Map<Id, Index>, index: Int) -> Bool {
+  2 * voters.keys().count(id => (progress.get(id) else 0) >= index) > voters.size
 }
 
 pub Configuration is Shown {

@@ -27,6 +27,20 @@ test "the joint stage needs a majority of each set" {
   expect not decides(joint(), ["c", "d", "e"])
 }
 
+test "an entry is held by a quorum once more than half of the voters have it" {
+  progress = Map<Id, Index>.of_pairs([("a", 9), ("b", 7), ("c", 4), ("d", 2)])
+  expect Configuration(["a"]).quorum_index(progress) == 9
+  expect Configuration(["a", "b", "c"]).quorum_index(progress) == 7
+  expect Configuration(["a", "b", "c", "d"]).quorum_index(progress) == 4
+  expect Configuration(["c", "d", "e"], learners: ["a", "b"]).quorum_index(progress) == 2
+  expect Configuration(["a", "e"]).quorum_index(progress) == 0
+}
+
+test "in the joint stage the slower set decides what a quorum holds" {
+  expect joint().quorum_index(Map.of_pairs([("a", 9), ("b", 9), ("c", 9), ("d", 3)])) == 3
+  expect joint().quorum_index(Map.of_pairs([("a", 5), ("c", 9), ("d", 9), ("e", 9)])) == 5
+}
+
 test "the members are both sets of voters and the learners" {
   expect listed(joint().members()) == "a, b, c, d, e, f"
   expect joint().is_voter("a") and joint().is_voter("e") and not joint().is_voter("f")

@@ -7,5 +7,6 @@ must only panic explicitly
 import ./configuration
 
 pub type Id = configuration.Id
+pub type Index = configuration.Index
 pub type Configuration = configuration.Configuration
 pub type Invalid = configuration.Invalid
