@@ -1,5 +1,7 @@
 // Who belongs to a group, and which of them make a quorum.
 
+part goal
+
 import bytes { Bytes }
 import json { Json }
 

@@ -9,4 +9,5 @@ import ./configuration
 pub type Id = configuration.Id
 pub type Index = configuration.Index
 pub type Configuration = configuration.Configuration
+pub type Goal = configuration.Goal
 pub type Invalid = configuration.Invalid
