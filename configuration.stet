@@ -81,7 +81,14 @@ pub fn Configuration.has_quorum(self, agreeing: Set<Id>) -> Bool {
     == (2 * @voters.count(id => agreeing.has(id)) > @voters.size
       and (@outgoing.size == 0 or 2 * @outgoing.count(id => agreeing.has(id)) > @outgoing.size))
 
-  has_majority(@voters, agreeing) and (not @is_joint() or has_majority(@outgoing, agreeing))
+  @set_without_majority(agreeing) is none
+}
+
+// A set of voters in which these members aren't a majority, if there is one.
+internal fn Configuration.set_without_majority(self, agreeing: Set<Id>) -> read Set<Id>? {
+  if @is_joint() and not has_majority(@outgoing, agreeing) { return @outgoing }
+  if not has_majority(@voters, agreeing) { return @voters }
+  none
 }
 
 fn has_majority(voters: Set<Id>, agreeing: Set<Id>) -> Bool {
@@ -154,4 +161,4 @@ pub Configuration is Shown {
   }
 }
 
-pub fn listed(ids: Set<Id>) -> Text { ids.keys().sorted().join(", ") }
+internal fn listed(ids: Set<Id>) -> Text { ids.keys().sorted().join(", ") }

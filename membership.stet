@@ -5,9 +5,11 @@ pub module
 must only panic explicitly
 
 import ./configuration
+import ./waiting
 
 pub type Id = configuration.Id
 pub type Index = configuration.Index
 pub type Configuration = configuration.Configuration
 pub type Goal = configuration.Goal
 pub type Invalid = configuration.Invalid
+pub type Reason = waiting.Reason

@@ -1,0 +1,57 @@
+// Why a group can't take its next step yet.
+
+import ./configuration { Configuration, Id, listed }
+
+pub type Reason =
+  // The healthy members aren't a majority of this set of voters.
+  | no_quorum(voters: Set<Id>, unhealthy: Set<Id>)
+  // These learners are due a vote, and aren't healthy.
+  | unhealthy_learners(Set<Id>)
+  // These members are healthy, and too far behind to get a vote or to make up a quorum.
+  | catching_up(Set<Id>)
+
+pub Reason is Shown {
+  fn text(self) -> Text {
+    match self {
+      :no_quorum(voters, unhealthy) =>
+        "no healthy majority of {listed(voters)} (not healthy: {listed(unhealthy)})"
+      :unhealthy_learners(ids) => "waiting for {listed(ids)} to be healthy"
+      :catching_up(ids) => "waiting for {listed(ids)} to catch up"
+    }
+  }
+}
+
+// What keeps a group from going from one configuration to the next, if anything does. The ready
+// members are those that are both healthy and caught up.
+//
+// A quorum has to be ready, and not just healthy, since nothing commits after the step until a
+// quorum has caught up with it.
+pub fn obstacle(
+  current: Configuration,
+  next: Configuration,
+  healthy: Set<Id>,
+  ready: Set<Id>,
+) -> Reason? {
+  claim (result is none)
+    == (current.has_quorum(healthy)
+      and next.has_quorum(healthy)
+      and current.has_quorum(ready)
+      and next.has_quorum(ready)
+      and every id in next.voters { current.is_voter(id) or (healthy.has(id) and ready.has(id)) })
+
+  if short_set(current, next, healthy) is some(voters) {
+    return :no_quorum(voters, voters.difference(healthy))
+  }
+
+  newcomers = next.voters.difference(current.voters).difference(current.outgoing)
+  if not healthy.has_all(newcomers) { return :unhealthy_learners(newcomers.difference(healthy)) }
+  if not ready.has_all(newcomers) { return :catching_up(newcomers.difference(ready)) }
+
+  voters = try short_set(current, next, ready)
+  :catching_up(voters.intersection(healthy).difference(ready))
+}
+
+// A set of voters, in either configuration, in which these members aren't a majority.
+fn short_set(current: Configuration, next: Configuration, members: Set<Id>) -> read Set<Id>? {
+  current.set_without_majority(members) else next.set_without_majority(members)
+}

@@ -1,0 +1,44 @@
+fn ids(names: Str) -> Set<Id> { Set.of(names.words().map(name => copy name)) }
+
+// What holds up replacing a and b with d and e.
+fn entering(healthy: Str, ready: Str) -> Reason? {
+  current = Configuration(["a", "b", "c"], learners: ["d", "e"])
+  joint = Configuration(["c", "d", "e"], outgoing: ["a", "b", "c"])
+  obstacle(current, joint, ids(healthy), ids(ready))
+}
+
+test "a step goes ahead with a minority of the old voters down" {
+  expect entering("a b d e", "a b d e") is none
+}
+
+test "healthy newcomers don't make up for the old voters" {
+  expect entering("a d e", "a d e") == :no_quorum(ids("a b c"), ids("b c"))
+}
+
+test "healthy old voters don't make up for the newcomers" {
+  expect entering("a b c", "a b c") == :no_quorum(ids("c d e"), ids("d e"))
+}
+
+test "every newcomer has to be ready, even if there's a quorum without it" {
+  expect entering("a b c d", "a b c d") == :unhealthy_learners(ids("e"))
+  expect entering("a b c d e", "a b c d") == :catching_up(ids("e"))
+}
+
+test "a voter that's behind is only waited for if a quorum needs it" {
+  expect entering("a b c d e", "a b d e") is none
+  expect entering("a b d e", "a d e") == :catching_up(ids("b"))
+}
+
+test "the joint stage isn't left without a majority of the old voters" {
+  joint = Configuration(["c", "d", "e"], outgoing: ["a", "b", "c"])
+  expect obstacle(joint, Configuration(["c", "d", "e"]), ids("c d e"), ids("c d e"))
+    == :no_quorum(ids("a b c"), ids("a b"))
+}
+
+test "a reason names the members that it's about" {
+  expect "{Reason.no_quorum(ids("c b a"), ids("c b"))}"
+    == "no healthy majority of a, b, c (not healthy: b, c)"
+
+  expect "{Reason.unhealthy_learners(ids("e"))}" == "waiting for e to be healthy"
+  expect "{Reason.catching_up(ids("e d"))}" == "waiting for d, e to catch up"
+}
