@@ -5,6 +5,7 @@ pub module
 must only panic explicitly
 
 import ./configuration
+import ./coordinator
 import ./waiting
 
 pub type Id = configuration.Id
@@ -13,3 +14,5 @@ pub type Configuration = configuration.Configuration
 pub type Goal = configuration.Goal
 pub type Invalid = configuration.Invalid
 pub type Reason = waiting.Reason
+pub type Step = coordinator.Step
+pub type Coordinator = coordinator.Coordinator

@@ -1,8 +1,16 @@
 // Why a group can't take its next step yet.
 
-import ./configuration { Configuration, Id, listed }
+import ./configuration { Configuration, Id, Index, listed }
 
 pub type Reason =
+  // The leader hasn't committed an entry of its own. Until it has, a change that an earlier leader
+  // left in some other member's log could still take effect.
+  | new_leader
+  // The last configuration change hasn't been committed.
+  | uncommitted_change
+  // A configuration that this coordinator didn't propose was committed at this index. The wait
+  // never ends, so make a new coordinator from the log.
+  | unexpected_change(Index)
   // The healthy members aren't a majority of this set of voters.
   | no_quorum(voters: Set<Id>, unhealthy: Set<Id>)
   // These learners are due a vote, and aren't healthy.
@@ -13,6 +21,9 @@ pub type Reason =
 pub Reason is Shown {
   fn text(self) -> Text {
     match self {
+      :new_leader => "waiting for the leader's first entry to commit"
+      :uncommitted_change => "waiting for the last configuration change to commit"
+      :unexpected_change(index) => "stopped by an unexpected configuration at entry {index}"
       :no_quorum(voters, unhealthy) =>
         "no healthy majority of {listed(voters)} (not healthy: {listed(unhealthy)})"
       :unhealthy_learners(ids) => "waiting for {listed(ids)} to be healthy"

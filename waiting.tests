@@ -35,10 +35,13 @@ test "the joint stage isn't left without a majority of the old voters" {
     == :no_quorum(ids("a b c"), ids("a b"))
 }
 
-test "a reason names the members that it's about" {
+test "a reason says what it's about" {
   expect "{Reason.no_quorum(ids("c b a"), ids("c b"))}"
     == "no healthy majority of a, b, c (not healthy: b, c)"
 
   expect "{Reason.unhealthy_learners(ids("e"))}" == "waiting for e to be healthy"
   expect "{Reason.catching_up(ids("e d"))}" == "waiting for d, e to catch up"
+  expect "{Reason.new_leader}" == "waiting for the leader's first entry to commit"
+  expect "{Reason.uncommitted_change}" == "waiting for the last configuration change to commit"
+  expect "{Reason.unexpected_change(7)}" == "stopped by an unexpected configuration at entry 7"
 }

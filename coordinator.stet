@@ -1,0 +1,176 @@
+// Keeps what a leader has reported, and decides the group's next step.
+
+import ./configuration { Configuration, Goal, Id, Index }
+import ./waiting { Reason, obstacle }
+
+const default_max_lag = 100
+
+pub type Step =
+  // Append this configuration to the log, and start using it at once.
+  | propose(Configuration)
+  // Do nothing, and ask again after the next report.
+  | wait(Reason)
+  // The goal is committed. Members that it leaves out can be shut down.
+  | done
+
+pub Step is Shown {
+  fn text(self) -> Text {
+    match self {
+      :propose(next) => "propose {next}"
+      :wait(reason) => "{reason}"
+      :done => "done"
+    }
+  }
+}
+
+type State = idle | proposed(Configuration) | stopped(Index)
+
+// A leader makes one of these when it's elected, and drops it when it steps down. It can't be
+// copied, since each copy would allow a change of its own.
+pub unique type Coordinator {
+  pub readonly leader: Id,
+  // The latest configuration in the log, not counting a proposal that has yet to commit.
+  pub readonly configuration: Configuration,
+  configured_at: Index,
+  term_start: Index,
+  max_lag: Size,
+  commit_index: Index,
+  healthy: Set<Id>,
+  progress: Map<Id, Index>,
+  state: State,
+}
+
+// `latest` is the last configuration in the leader's log, committed or not, and `latest_at` is its
+// index. `term_start` is the index of the first entry of this leader's term. A member that's more
+// than `max_lag` entries behind the commit index isn't caught up.
+pub fn Coordinator.new(
+  leader: Str,
+  take latest: Configuration,
+  latest_at: Index,
+  term_start: Index,
+  max_lag: Size = default_max_lag,
+) -> Coordinator {
+  require term_start >= 1
+  claim not result.is_settled()
+  claim every id: Id { result.healthy.has(id) == (id == leader) }
+
+  var healthy = Set<Id>()
+  healthy.add(leader)
+  Coordinator {
+    leader,
+    configuration: latest,
+    configured_at: latest_at,
+    term_start,
+    max_lag,
+    commit_index: 0,
+    healthy,
+    progress: Map(),
+    state: :idle,
+  }
+}
+
+// Until it's reported, only the leader counts as healthy. A machine may be reported before it
+// joins.
+pub fn Coordinator.report_health(edit self, id: Str, is_healthy: Bool) {
+  claim every other: Id {
+    @healthy.has(other) == if other == id { is_healthy } else { (old @healthy).has(other) }
+  }
+
+  if is_healthy { @healthy.add(id) } else { @healthy.swap_remove(id) }
+}
+
+// Reports the last entry that a member is known to share with the leader. The latest report counts
+// even if it's lower, since the member may have lost its disk.
+pub fn Coordinator.report_progress(edit self, id: Str, index: Index) {
+  claim every other: Id {
+    @progress.get(other) == if other == id { some(index) } else { (old @progress).get(other) }
+  }
+
+  @progress[id] = index
+}
+
+// Reports that the log is committed up to this entry. A report that's out of date does no harm.
+pub fn Coordinator.report_commit_index(edit self, index: Index) {
+  claim @commit_index == max(old @commit_index, index)
+
+  @commit_index = max(@commit_index, index)
+}
+
+// Reports a committed configuration and its index. Earlier ones may be reported too, as they are
+// when a new leader applies its log.
+pub fn Coordinator.report_committed(edit self, take committed: Configuration, index: Index) {
+  @report_commit_index(index)
+  if index < @configured_at or @state is :stopped(_) { return }
+  if index == @configured_at and committed == @configuration { return }
+
+  if index > @configured_at and @state is :proposed(proposal) and committed == proposal {
+    @configuration = committed
+    @configured_at = index
+    @state = :idle
+  } else {
+    // Any further step would start from a configuration that may no longer be the group's.
+    @state = :stopped(index)
+  }
+}
+
+// Reports that the log refused the last proposal, so that it can be made again. Never call this for
+// one that's only slow to commit, since it's still in the log.
+pub fn Coordinator.report_not_appended(edit self) {
+  if @state is :proposed(_) { @state = :idle }
+}
+
+// Whether a member is close enough to the leader to be relied on for a vote. It has to have the
+// current configuration and an entry of this leader's, so that an empty machine never passes,
+// however short the log is.
+pub fn Coordinator.is_caught_up(self, id: Str) -> Bool {
+  claim result
+    == (id == @leader
+      or (@progress.get(id) is some(held)
+        and held >= @configured_at
+        and held >= @term_start
+        and held + @max_lag >= @commit_index))
+
+  if id == @leader { return true }
+  (@progress.get(id) else 0) >= max(max(@configured_at, @term_start), @commit_index - @max_lag)
+}
+
+// The members that are both healthy and caught up.
+fn Coordinator.ready(self) -> Set<Id> {
+  claim every id: Id { result.has(id) == (@healthy.has(id) and @is_caught_up(id)) }
+
+  @healthy.filter(id => @is_caught_up(id))
+}
+
+// Returns the next safe step toward a goal, or the reason to wait. The caller has to carry out the
+// step, since it's only returned once. The goal may differ from one call to the next.
+pub fn Coordinator.next_step(edit self, goal: Goal) -> Step {
+  step = @plan(goal)
+  if step is :propose(next) { @state = :proposed(next) }
+  step
+}
+
+fn Coordinator.plan(self, goal: Goal) -> Step {
+  if @unfinished_business() is some(reason) { return :wait(reason) }
+
+  next = @configuration.next_toward(goal) else return :done
+  if obstacle(@configuration, next, @healthy, @ready()) is some(reason) { return :wait(reason) }
+  :propose(next)
+}
+
+// What has to end before another step can start, if anything does.
+fn Coordinator.unfinished_business(self) -> Reason? {
+  claim (result is none) == @is_settled()
+
+  match @state {
+    :stopped(index) => :unexpected_change(index)
+    :proposed(_) => :uncommitted_change
+    :idle if @commit_index < @term_start => :new_leader
+    :idle if @commit_index < @configured_at => :uncommitted_change
+    :idle => none
+  }
+}
+
+// No step is under way, and the configuration and an entry of this leader's are both committed.
+pub spec fn Coordinator.is_settled(self) -> Bool {
+  @state is :idle and @commit_index >= @configured_at and @commit_index >= @term_start
+}

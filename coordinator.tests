@@ -1,0 +1,138 @@
+fn trio() -> Configuration { Configuration(["a", "b", "c"]) }
+fn trio_and_learner() -> Configuration { Configuration(["a", "b", "c"], ["d"]) }
+fn without_c() -> Goal { Goal(["a", "b", "d"]) }
+
+// Reports that these members are healthy and hold everything up to an entry, which has committed.
+fn Coordinator.replicate(edit self, names: Str, index: Index) {
+  for id in names.words() {
+    @report_health(id, true)
+    @report_progress(id, index)
+  }
+
+  @report_commit_index(index)
+}
+
+// The leader is a, whose term began at entry 10. These members have that entry.
+fn leading(latest: Configuration, names: Str) -> Coordinator {
+  var coordinator = Coordinator("a", latest, latest_at: 5, term_start: 10)
+  coordinator.replicate(names, 10)
+  coordinator
+}
+
+fn Coordinator.says(edit self, goal: Goal) -> Text { "{@next_step(goal)}" }
+
+test "a dead voter is replaced in three changes" {
+  var coordinator = leading(trio(), "b")
+  stops = [
+    trio_and_learner(),
+    Configuration(["a", "b", "d"], outgoing: ["a", "b", "c"]),
+    Configuration(["a", "b", "d"]),
+  ]
+
+  for at, stop in stops {
+    expect coordinator.next_step(without_c()) == :propose(stop)
+    coordinator.replicate("b d", 11 + at)
+    expect coordinator.next_step(without_c()) == :wait(:uncommitted_change)
+    coordinator.report_committed(stop, 11 + at)
+  }
+
+  expect coordinator.says(without_c()) == "done"
+}
+
+test "a new leader commits an entry of its own before it does anything" {
+  var coordinator = Coordinator("a", trio(), latest_at: 5, term_start: 10)
+  coordinator.replicate("b c", 9)
+  expect coordinator.next_step(without_c()) == :wait(:new_leader)
+  expect coordinator.next_step(Goal(["a", "b", "c"])) == :wait(:new_leader)
+  coordinator.replicate("b c", 10)
+  coordinator.report_commit_index(3)
+  expect coordinator.says(without_c()) == "propose voters a, b, c; learners d"
+}
+
+test "a coordinator that's made during a term waits for the change that's in the log" {
+  var coordinator = Coordinator("a", trio_and_learner(), latest_at: 12, term_start: 10)
+  coordinator.replicate("b c d", 11)
+  expect coordinator.next_step(without_c()) == :wait(:uncommitted_change)
+  coordinator.replicate("b c d", 12)
+  expect coordinator.next_step(without_c()) is :propose(_)
+}
+
+test "a new goal doesn't allow a second change" {
+  var coordinator = leading(trio(), "b c")
+  expect coordinator.next_step(without_c()) is :propose(_)
+  expect coordinator.next_step(Goal(["a", "b", "c"])) == :wait(:uncommitted_change)
+}
+
+test "a proposal that the log refused is made again" {
+  var coordinator = leading(trio(), "b c")
+  expect coordinator.next_step(without_c()) == :propose(trio_and_learner())
+  coordinator.report_not_appended()
+  expect coordinator.next_step(without_c()) == :propose(trio_and_learner())
+}
+
+test "an old entry isn't mistaken for the proposal that it equals" {
+  var coordinator = leading(trio(), "b c")
+  expect coordinator.next_step(without_c()) == :propose(trio_and_learner())
+  coordinator.report_committed(trio_and_learner(), 4)
+  coordinator.report_committed(trio(), 5)
+  expect coordinator.next_step(without_c()) == :wait(:uncommitted_change)
+}
+
+test "a configuration that the coordinator didn't propose stops it for good" {
+  index = each(5, 7, 11)
+  var coordinator = leading(trio(), "b c")
+  if each(false, true) { _ = coordinator.next_step(without_c()) }
+  coordinator.report_committed(Configuration(["a", "z"]), index)
+  coordinator.report_not_appended()
+  coordinator.report_committed(trio_and_learner(), 12)
+  expect coordinator.next_step(without_c()) == :wait(:unexpected_change(index))
+}
+
+test "the change pauses while a majority is down, and then goes on" {
+  var coordinator = leading(trio(), "b")
+  coordinator.report_health("b", false)
+  expect coordinator.says(without_c()) == "no healthy majority of a, b, c (not healthy: b, c)"
+  coordinator.report_health("b", true)
+  expect coordinator.next_step(without_c()) is :propose(_)
+}
+
+test "a leader that's reported unhealthy doesn't count toward a quorum" {
+  var coordinator = leading(trio(), "b")
+  coordinator.report_health("a", false)
+  expect coordinator.next_step(without_c()) is :wait(:no_quorum(_, _))
+}
+
+test "a group isn't shrunk to voters that are down" {
+  var coordinator = leading(trio(), "b")
+  expect coordinator.says(Goal(["a", "c"])) == "no healthy majority of a, c (not healthy: c)"
+}
+
+test "a learner may be max_lag entries behind, and no more" {
+  var coordinator = leading(trio_and_learner(), "b d")
+  coordinator.replicate("b", 1000)
+  coordinator.report_progress("d", 899)
+  expect coordinator.says(without_c()) == "waiting for d to catch up"
+  coordinator.report_progress("d", 900)
+  expect coordinator.says(without_c()) == "propose voters a, b, c -> a, b, d"
+}
+
+test "a learner that has lost its disk isn't caught up, however short the log is" {
+  var coordinator = leading(trio_and_learner(), "b d")
+  coordinator.report_progress("d", each(0, 9))
+  expect coordinator.says(without_c()) == "waiting for d to catch up"
+}
+
+test "progress from before a member joined doesn't count" {
+  var coordinator = leading(trio(), "b d")
+  expect coordinator.next_step(without_c()) == :propose(trio_and_learner())
+  coordinator.report_committed(trio_and_learner(), 11)
+  coordinator.report_progress("b", 11)
+  expect coordinator.says(without_c()) == "waiting for d to catch up"
+}
+
+test "the largest index and lag don't overflow" {
+  last = Int.max_value()
+  var coordinator = Coordinator("a", trio_and_learner(), last, last, max_lag: each(0, 1 << 56))
+  coordinator.replicate("b d", last)
+  expect coordinator.next_step(without_c()) is :propose(_)
+}
