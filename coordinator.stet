@@ -8,6 +8,8 @@ const default_max_lag = 100
 pub type Step =
   // Append this configuration to the log, and start using it at once.
   | propose(Configuration)
+  // Stop taking writes, send this member the rest of the log, and tell it to start an election.
+  | hand_over(Id)
   // Do nothing, and ask again after the next report.
   | wait(Reason)
   // The goal is committed. Members that it leaves out can be shut down.
@@ -17,13 +19,14 @@ pub Step is Shown {
   fn text(self) -> Text {
     match self {
       :propose(next) => "propose {next}"
+      :hand_over(id) => "hand over to {id}"
       :wait(reason) => "{reason}"
       :done => "done"
     }
   }
 }
 
-type State = idle | proposed(Configuration) | stopped(Index)
+type State = idle | proposed(Configuration) | handing_over(Id) | stopped(Index)
 
 // A leader makes one of these when it's elected, and drops it when it steps down. It can't be
 // copied, since each copy would allow a change of its own.
@@ -37,6 +40,7 @@ pub unique type Coordinator {
   commit_index: Index,
   healthy: Set<Id>,
   progress: Map<Id, Index>,
+  failed_handoffs: Map<Id, Int>,
   state: State,
 }
 
@@ -65,6 +69,7 @@ pub fn Coordinator.new(
     commit_index: 0,
     healthy,
     progress: Map(),
+    failed_handoffs: Map(),
     state: :idle,
   }
 }
@@ -119,6 +124,14 @@ pub fn Coordinator.report_not_appended(edit self) {
   if @state is :proposed(_) { @state = :idle }
 }
 
+// Reports that the leader has given up on a handoff, usually after an election timeout. The next
+// one goes to another member, if there's one that's fit for it.
+pub fn Coordinator.report_handoff_failed(edit self) {
+  :handing_over(id) = @state else return
+  @failed_handoffs.increment(id)
+  @state = :idle
+}
+
 // Whether a member is close enough to the leader to be relied on for a vote. It has to have the
 // current configuration and an entry of this leader's, so that an empty machine never passes,
 // however short the log is.
@@ -145,16 +158,47 @@ fn Coordinator.ready(self) -> Set<Id> {
 // step, since it's only returned once. The goal may differ from one call to the next.
 pub fn Coordinator.next_step(edit self, goal: Goal) -> Step {
   step = @plan(goal)
-  if step is :propose(next) { @state = :proposed(next) }
+  match step {
+    :propose(next) => @state = :proposed(next)
+    :hand_over(id) => @state = :handing_over(id)
+    :wait(_) | :done => {}
+  }
+
   step
 }
 
 fn Coordinator.plan(self, goal: Goal) -> Step {
   if @unfinished_business() is some(reason) { return :wait(reason) }
 
+  // A departing leader stays until the joint stage, in which any of the new voters can be elected.
+  ready = @ready()
+  lasting = @configuration.lasting_voters(goal)
+  if not lasting.has(@leader) {
+    if obstacle(@configuration, @configuration, @healthy, ready) is some(reason) {
+      return :wait(reason)
+    }
+
+    return :hand_over(@successor(lasting.intersection(ready), goal))
+  }
+
   next = @configuration.next_toward(goal) else return :done
-  if obstacle(@configuration, next, @healthy, @ready()) is some(reason) { return :wait(reason) }
+  if obstacle(@configuration, next, @healthy, ready) is some(reason) { return :wait(reason) }
   :propose(next)
+}
+
+// The best of these to lead next. Failed handoffs count first, so that one member that looks fit
+// and never takes over can't hold up the change.
+fn Coordinator.successor(self, candidates: Set<Id>, goal: Goal) -> Id {
+  claim candidates.has(result)
+
+  candidates.keys().min_by(
+    id => (
+      @failed_handoffs.get(id) else 0,
+      not goal.voters.has(id),
+      -(@progress.get(id) else 0),
+      id[..],
+    )
+  ) else panic("a ready quorum includes one of the lasting voters")
 }
 
 // What has to end before another step can start, if anything does.
@@ -164,6 +208,7 @@ fn Coordinator.unfinished_business(self) -> Reason? {
   match @state {
     :stopped(index) => :unexpected_change(index)
     :proposed(_) => :uncommitted_change
+    :handing_over(id) => :handing_over(id)
     :idle if @commit_index < @term_start => :new_leader
     :idle if @commit_index < @configured_at => :uncommitted_change
     :idle => none

@@ -136,3 +136,67 @@ test "the largest index and lag don't overflow" {
   coordinator.replicate("b d", last)
   expect coordinator.next_step(without_c()) is :propose(_)
 }
+
+fn a_leaving() -> Configuration { Configuration(["b", "c", "d"], outgoing: ["a", "b", "c"]) }
+fn without_a() -> Goal { Goal(["b", "c", "d"]) }
+
+test "a departing leader enters the joint stage, and hands over before it ends" {
+  var coordinator = leading(trio_and_learner(), "b c d")
+  expect coordinator.next_step(without_a()) == :propose(a_leaving())
+  coordinator.replicate("c d", 11)
+  coordinator.report_committed(a_leaving(), 11)
+  coordinator.report_progress("d", 12)
+  expect coordinator.says(without_a()) == "hand over to d"
+  expect coordinator.says(without_a()) == "waiting for d to take over"
+
+  var successor = Coordinator("d", a_leaving(), latest_at: 11, term_start: 13)
+  successor.replicate("b c", 13)
+  expect successor.says(without_a()) == "propose voters b, c, d"
+}
+
+test "failed handoffs go around the members that are fit to lead" {
+  var coordinator = leading(a_leaving(), "b c d")
+  coordinator.report_health("c", false)
+  for id in ["b", "d", "b", "d"] {
+    expect coordinator.next_step(without_a()) == :hand_over(id)
+    coordinator.report_handoff_failed()
+  }
+}
+
+test "the leader doesn't hand over to a member that's behind" {
+  var coordinator = leading(a_leaving(), "b c d")
+  coordinator.report_progress("b", 9)
+  expect coordinator.next_step(without_a()) == :hand_over("c")
+}
+
+test "the leader doesn't hand over unless its successor could be elected" {
+  var coordinator = leading(a_leaving(), "b")
+  expect coordinator.says(without_a()) == "no healthy majority of b, c, d (not healthy: c, d)"
+}
+
+test "a successor that the latest goal keeps is preferred" {
+  var coordinator = leading(a_leaving(), "b c d")
+  expect coordinator.next_step(Goal(["d", "e"])) == :hand_over("d")
+}
+
+test "a new voter hands back before the joint stage is undone" {
+  var coordinator = leading(Configuration(["a"], outgoing: ["b"]), "b")
+  expect coordinator.next_step(Goal(["b"])) == :hand_over("b")
+}
+
+test "a leader that has already lost its vote hands over before anything else" {
+  var coordinator = leading(Configuration(["b", "c"]), "b c")
+  expect coordinator.next_step(each(Goal(["b", "c"]), Goal(["a"]))) == :hand_over("b")
+}
+
+test "a report about one kind of step doesn't end the other kind" {
+  var proposing = leading(trio(), "b c")
+  expect proposing.next_step(without_a()) is :propose(_)
+  proposing.report_handoff_failed()
+  expect proposing.next_step(without_a()) == :wait(:uncommitted_change)
+
+  var handing = leading(a_leaving(), "b c d")
+  expect handing.next_step(without_a()) == :hand_over("b")
+  handing.report_not_appended()
+  expect handing.next_step(Goal(["a", "b", "c"])) == :wait(:handing_over("b"))
+}

@@ -8,6 +8,8 @@ pub type Reason =
   | new_leader
   // The last configuration change hasn't been committed.
   | uncommitted_change
+  // Leadership is being handed to this member.
+  | handing_over(Id)
   // A configuration that this coordinator didn't propose was committed at this index. The wait
   // never ends, so make a new coordinator from the log.
   | unexpected_change(Index)
@@ -23,6 +25,7 @@ pub Reason is Shown {
     match self {
       :new_leader => "waiting for the leader's first entry to commit"
       :uncommitted_change => "waiting for the last configuration change to commit"
+      :handing_over(id) => "waiting for {id} to take over"
       :unexpected_change(index) => "stopped by an unexpected configuration at entry {index}"
       :no_quorum(voters, unhealthy) =>
         "no healthy majority of {listed(voters)} (not healthy: {listed(unhealthy)})"
