@@ -1,6 +1,6 @@
 // Keeps what a leader has reported, and decides the group's next step.
 
-import ./configuration { Configuration, Goal, Id, Index }
+import ./configuration { Configuration, Goal, Id, Index, is_at, shares_a_set }
 import ./waiting { Reason, obstacle }
 
 const default_max_lag = 100
@@ -43,6 +43,7 @@ pub unique type Coordinator {
   failed_handoffs: Map<Id, Int>,
   state: State,
 }
+  claim @term_start >= 1
 
 // `latest` is the last configuration in the leader's log, committed or not, and `latest_at` is its
 // index. `term_start` is the index of the first entry of this leader's term. A member that's more
@@ -104,6 +105,17 @@ pub fn Coordinator.report_commit_index(edit self, index: Index) {
 // Reports a committed configuration and its index. Earlier ones may be reported too, as they are
 // when a new leader applies its log.
 pub fn Coordinator.report_committed(edit self, take committed: Configuration, index: Index) {
+  // The configuration only ever changes to the one that was proposed.
+  claim if old @state is :proposed(proposal)
+      and committed == proposal
+      and index > old @configured_at {
+    @configuration == proposal and @configured_at == index and @state is :idle
+  } else {
+    identical(@configuration, old @configuration) and @configured_at == old @configured_at
+  }
+
+  claim @commit_index == max(old @commit_index, index)
+
   @report_commit_index(index)
   if index < @configured_at or @state is :stopped(_) { return }
   if index == @configured_at and committed == @configuration { return }
@@ -157,6 +169,52 @@ fn Coordinator.ready(self) -> Set<Id> {
 // Returns the next safe step toward a goal, or the reason to wait. The caller has to carry out the
 // step, since it's only returned once. The goal may differ from one call to the next.
 pub fn Coordinator.next_step(edit self, goal: Goal) -> Step {
+  claim never panics
+
+  // It changes nothing that the claims below are about.
+  claim identical(@configuration, old @configuration) and @leader == old @leader
+  claim identical(@healthy, old @healthy)
+  claim every id: Id { @is_caught_up(id) == (old self).is_caught_up(id) }
+
+  // One step at a time.
+  claim if result is not :wait(_) { (old self).is_settled() }
+  claim if result is :propose(_) | :hand_over(_) { not @is_settled() }
+
+  // The healthy members could commit a proposal, under the old configuration and under the new.
+  claim if result is :propose(next) {
+    @configuration.has_quorum(@healthy) and next.has_quorum(@healthy)
+  }
+
+  // Nobody gets a vote without having caught up as a learner.
+  claim if result is :propose(next) {
+    every id: Id {
+      if next.is_voter(id) and not @configuration.is_voter(id) {
+        @configuration.learners.has(id) and @healthy.has(id) and @is_caught_up(id)
+      }
+    }
+  }
+
+  // The group can't split, and the leader keeps its vote.
+  claim if result is :propose(next) {
+    shares_a_set(@configuration, next) and next.is_voter(@leader)
+  }
+
+  // A successor could be elected, and keeps its vote in the next configuration.
+  claim if result is :hand_over(id) {
+    id != @leader
+      and @healthy.has(id)
+      and @is_caught_up(id)
+      and @configuration.has_quorum(@healthy)
+      and @configuration.is_voter(id)
+      and if @configuration.next_toward(goal) is some(next) { next.is_voter(id) }
+  }
+
+  claim (result is :done)
+    == ((old self).is_settled() and is_at(@configuration, goal) and goal.voters.has(@leader))
+
+  // A group in good shape is never kept waiting.
+  claim if (old self).is_settled() and @all_are_ready() { result is not :wait(_) }
+
   step = @plan(goal)
   match step {
     :propose(next) => @state = :proposed(next)
@@ -218,4 +276,18 @@ fn Coordinator.unfinished_business(self) -> Reason? {
 // No step is under way, and the configuration and an entry of this leader's are both committed.
 pub spec fn Coordinator.is_settled(self) -> Bool {
   @state is :idle and @commit_index >= @configured_at and @commit_index >= @term_start
+}
+
+// Every member of the configuration is healthy and caught up.
+pub spec fn Coordinator.all_are_ready(self) -> Bool {
+  every id: Id {
+    if @configuration.is_voter(id) or @configuration.learners.has(id) {
+      @healthy.has(id) and @is_caught_up(id)
+    }
+  }
+}
+
+// The coordinator is waiting for this proposal to commit, or has stopped for good.
+pub spec fn Coordinator.is_held_by(self, proposal: Configuration) -> Bool {
+  @state is :stopped(_) or (@state is :proposed(pending) and identical(pending, proposal))
 }

@@ -1,0 +1,57 @@
+// Rules about several calls. This file is only here for its proofs, and users can't import it.
+
+import ./configuration { Configuration, Goal, Id, Index, is_at, quorums_overlap }
+import ./coordinator { Coordinator }
+
+// No step lets two separate parts of the group each have a quorum, one that has heard of the step
+// and one that hasn't.
+pub fn can_split(edit coordinator: Coordinator, goal: Goal, one: Set<Id>, other: Set<Id>) -> Bool {
+  claim not result
+
+  before = copy coordinator.configuration
+  :propose(after) = coordinator.next_step(goal) else return false
+  proof quorums_overlap(before, after, one, other)
+  before.has_quorum(one) and after.has_quorum(other) and not one.has_any(other)
+}
+
+// Every call on a coordinator, apart from the report that a proposal never reached the log.
+pub type Call =
+  | health(Id, Bool)
+  | progress(Id, Index)
+  | commit_index(Index)
+  | committed(Configuration, Index)
+  | handoff_failed
+  | next_step(Goal)
+
+// Whatever else happens after a proposal, there's no further step until it's reported committed.
+pub fn can_overtake_a_change(edit coordinator: Coordinator, goal: Goal, calls: [Call]) -> Bool {
+  claim not result
+
+  :propose(proposal) = coordinator.next_step(goal) else return false
+  for call in calls {
+    invariant coordinator.is_held_by(proposal)
+
+    match call {
+      :health(id, is_healthy) => coordinator.report_health(id, is_healthy)
+      :progress(id, index) => coordinator.report_progress(id, index)
+      :commit_index(index) => coordinator.report_commit_index(index)
+      :committed(configuration, index) => {
+        if configuration == proposal { return false }
+        coordinator.report_committed(configuration, index)
+      }
+      :handoff_failed => coordinator.report_handoff_failed()
+      :next_step(later_goal) => if coordinator.next_step(later_goal) is not :wait(_) { return true }
+    }
+  }
+
+  false
+}
+
+// Any goal is at most three changes away.
+pub fn after_three_changes(start: Configuration, goal: Goal) -> Configuration {
+  claim is_at(result, goal)
+
+  first = start.next_toward(goal) else return start
+  second = first.next_toward(goal) else return first
+  second.next_toward(goal) else second
+}
