@@ -53,6 +53,15 @@ pub fn obstacle(
       and next.has_quorum(ready)
       and every id in next.voters { current.is_voter(id) or (healthy.has(id) and ready.has(id)) })
 
+  // A reason only blames members that are at fault.
+  claim if result is some(:no_quorum(_, ids) | :unhealthy_learners(ids)) {
+    every id in ids { not healthy.has(id) }
+  }
+
+  claim if result is some(:catching_up(ids)) {
+    every id in ids { healthy.has(id) and not ready.has(id) }
+  }
+
   if short_set(current, next, healthy) is some(voters) {
     return :no_quorum(voters, voters.difference(healthy))
   }

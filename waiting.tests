@@ -45,3 +45,25 @@ test "a reason says what it's about" {
   expect "{Reason.uncommitted_change}" == "waiting for the last configuration change to commit"
   expect "{Reason.unexpected_change(7)}" == "stopped by an unexpected configuration at entry 7"
 }
+
+test "mending the members that the reasons name always clears the way" {
+  var healthy = Set<Id>(), ready = Set<Id>()
+  for id in ["a", "b", "c", "d", "e"] {
+    condition = each("down", "behind", "ready")
+    if condition != "down" { healthy.add(id) }
+    if condition == "ready" { ready.add(id) }
+  }
+
+  current = Configuration(["a", "b", "c"], learners: ["d", "e"])
+  joint = Configuration(["c", "d", "e"], outgoing: ["a", "b", "c"])
+  while obstacle(current, joint, healthy, ready) is some(reason) {
+    mended = healthy.size + ready.size
+    match reason {
+      :no_quorum(_, named) | :unhealthy_learners(named) => healthy.add_all(named)
+      :catching_up(named) => ready.add_all(named)
+      else => panic("that isn't about a member")
+    }
+
+    expect healthy.size + ready.size > mended
+  }
+}
