@@ -42,12 +42,22 @@ pub Invalid is Shown {
 // Give `outgoing` only to rebuild a joint configuration from a format of your own.
 pub fn Configuration.new(voters: [Id], learners: [Id] = [], outgoing: [Id] = []) -> Configuration
     fails Invalid {
+  claim if succeeds {
+    every id: Id {
+      result.voters.has(id) == voters.has(id)
+        and result.outgoing.has(id) == outgoing.has(id)
+        and result.learners.has(id) == learners.has(id)
+    }
+  }
+
   if voters.is_empty() { fail :no_voters }
-  if learners.first_where(id => voters.has(id) or outgoing.has(id)) is some(id) {
+  new_set = set_of(voters)
+  old_set = set_of(outgoing)
+  if learners.first_where(id => new_set.has(id) or old_set.has(id)) is some(id) {
     fail :listed_twice(id)
   }
 
-  Configuration { voters: set_of(voters), outgoing: set_of(outgoing), learners: set_of(learners) }
+  Configuration { voters: new_set, outgoing: old_set, learners: set_of(learners) }
 }
 
 // A repeated name is refused, since it's likely a slip that would leave the group a member short.

@@ -200,3 +200,14 @@ test "a report about one kind of step doesn't end the other kind" {
   handing.report_not_appended()
   expect handing.next_step(Goal(["a", "b", "c"])) == :wait(:handing_over("b"))
 }
+
+test "a group far larger than any real one is replaced whole" {
+  before = List.filled_by(20_000, n => "old{n}")
+  after = List.filled_by(20_000, n => "new{n}")
+  var coordinator = Coordinator("old0", Configuration(before, after), latest_at: 1, term_start: 2)
+  coordinator.replicate((before + after).join(" "), 3)
+  joint = Configuration(after, outgoing: before)
+  expect coordinator.next_step(Goal(after)) == :propose(joint)
+  coordinator.report_committed(joint, 3)
+  expect coordinator.next_step(Goal(after)) == :hand_over("new0")
+}
