@@ -79,7 +79,11 @@ fn set_of(ids: [Id]) -> Set<Id> fails Invalid {
 pub fn Configuration.is_joint(self) -> Bool { not @outgoing.is_empty() }
 
 // Whether a member has a vote, in either set.
-pub fn Configuration.is_voter(self, id: Str) -> Bool { @voters.has(id) or @outgoing.has(id) }
+pub fn Configuration.is_voter(self, id: Str) -> Bool {
+  claim result == @voters.union(@outgoing).has(id)
+
+  @voters.has(id) or @outgoing.has(id)
+}
 
 // Everyone that the leader has to send its log to.
 pub fn Configuration.members(self) -> Set<Id> { @voters.union(@outgoing).union(@learners) }

@@ -44,6 +44,18 @@ pub unique type Coordinator {
   state: State,
 }
   claim @term_start >= 1
+  // Each fact only changes by the report that's about it.
+  claim every method {
+    @leader == old @leader and @term_start == old @term_start and @max_lag == old @max_lag
+  }
+  claim every method except [report_health] { identical(@healthy, old @healthy) }
+  claim every method except [report_progress] { identical(@progress, old @progress) }
+  claim every method except [report_commit_index, report_committed] {
+    @commit_index == old @commit_index
+  }
+  claim every method except [report_committed] {
+    identical(@configuration, old @configuration) and @configured_at == old @configured_at
+  }
 
 // `latest` is the last configuration in the leader's log, committed or not, and `latest_at` is its
 // index. `term_start` is the index of the first entry of this leader's term. A member that's more
@@ -56,7 +68,9 @@ pub fn Coordinator.new(
   max_lag: Size = default_max_lag,
 ) -> Coordinator {
   require term_start >= 1
-  claim not result.is_settled()
+  claim result.leader == leader and result.term_start == term_start and result.max_lag == max_lag
+  claim identical(result.configuration, old latest) and result.configured_at == latest_at
+  claim result.state is :idle and result.commit_index == 0 and result.progress.is_empty()
   claim every id: Id { result.healthy.has(id) == (id == leader) }
 
   var healthy = Set<Id>()
@@ -171,14 +185,12 @@ fn Coordinator.ready(self) -> Set<Id> {
 pub fn Coordinator.next_step(edit self, goal: Goal) -> Step {
   claim never panics
 
-  // It changes nothing that the claims below are about.
-  claim identical(@configuration, old @configuration) and @leader == old @leader
-  claim identical(@healthy, old @healthy)
-  claim every id: Id { @is_caught_up(id) == (old self).is_caught_up(id) }
-
   // One step at a time.
   claim if result is not :wait(_) { (old self).is_settled() }
   claim if result is :propose(_) | :hand_over(_) { not @is_settled() }
+  claim if result is :wait(_) | :done { identical(@state, old @state) }
+
+  claim if result is :propose(next) { @configuration.next_toward(goal) == next }
 
   // The healthy members could commit a proposal, under the old configuration and under the new.
   claim if result is :propose(next) {
