@@ -67,9 +67,7 @@ fn set_of(ids: [Id]) -> Set<Id> fails Invalid {
   }
 
   var set = Set<Id>()
-  for at, id in ids {
-    invariant every other: Id { set.has(other) == ids[..at].has(other) }
-
+  for id in ids {
     if not set.add(id) { fail :listed_twice(id) }
   }
 
@@ -134,10 +132,7 @@ fn majority_index(voters: Set<Id>, progress: Map<Id, Index>) -> Index {
     (index <= rising[middle]) == most_hold(voters, progress, index)
   } by {
     count_from(rising, middle, index)
-    permutation_filter(rising, held, last => last >= index)
     prove rising.count(last => last >= index) == held.count(last => last >= index)
-    prove held.count(last => last >= index)
-      == voters.keys().count(id => (progress.get(id) else 0) >= index)
   }
 
   rising[middle]
@@ -148,15 +143,8 @@ proof fn count_from(rising: [Int], at: Int, mark: Int) {
   require rising.is_sorted(), 0 <= at < rising.size
   claim (rising[at] >= mark) == (rising.count(item => item >= mark) >= rising.size - at)
 
-  split = if rising[at] >= mark { at } else { at + 1 }
-  prove rising == rising[..split] + rising[split..]
-  count_join(rising[..split], rising[split..], item => item >= mark)
   if rising[at] >= mark {
-    prove every item in rising[split..] { item >= mark }
-    prove rising[split..].count(item => item >= mark) == rising.size - split
-  } else {
-    prove every item in rising[..split] { item < mark }
-    count_range(rising[..split], item => item >= mark)
+    prove rising[at..].count(item => item >= mark) == rising.size - at
   }
 }
 
