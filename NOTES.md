@@ -13,3 +13,14 @@
 5. A newcomer gets a vote only after it has been a learner and has caught up.
 6. A leader never proposes its own removal. It hands over first, to a healthy, caught-up voter that stays.
 7. A group whose members are healthy and caught up isn't kept waiting, and ends with exactly the members that I asked for.
+
+## Other rules
+- A step, including a handoff, needs a quorum that's caught up as well as healthy.
+- The joint stage waits for every newcomer, even if there's a quorum without it. To go on without one, change the goal.
+- A learner that the goal leaves out is dropped in the next change.
+- If the goal changes during the joint stage to anything but the old voters, that stage is finished first.
+- The successor is the fit member with the fewest failed handoffs, then one that the goal keeps as a voter, then the one with the longest log, then the first by name.
+- A leader that has no vote in its own configuration hands over before anything else.
+- The leader always counts as caught up. If it's reported unhealthy, it doesn't count toward a quorum.
+- A member's latest progress report counts, even if it's lower. The commit index never goes back.
+- Names are compared byte for byte. A name that's listed twice, or as both a voter and a learner, is refused.

@@ -1,3 +1,103 @@
 # membership
 
-A Stet package that steers a consensus group from its current voters to a desired set.
+A Stet package that steers a consensus group from its current voters to a desired set. You bring the replicated log, and report each member's progress and health, and what has committed. It returns the next safe step, or the reason to wait. It does no input or output, and reads no clock.
+
+A change takes at most three entries in your log:
+
+1. The newcomers join as learners, which get the log and have no vote.
+2. Once they've all caught up, the group enters the joint stage, in which every decision needs a majority of the old voters and a majority of the new. A leader that's departing hands over here.
+3. The old voters are dropped.
+
+## Start
+
+Add it to your project with `stet add PATH/TO/THIS/FOLDER local/membership`.
+
+```stet
+import local/membership { Configuration, Coordinator, Goal }
+
+fn main() {
+  // a has just been elected, and has begun its term with entry 41.
+  var coordinator = Coordinator("a", Configuration(["a", "b", "c"]), latest_at: 1, term_start: 41)
+  goal = Goal(["a", "b", "d"])
+
+  coordinator.report_health("b", true)
+  coordinator.report_progress("b", 41)
+  coordinator.report_commit_index(41)
+
+  match coordinator.next_step(goal) {
+    :propose(next) => Console.print("append to the log: {next}")
+    :hand_over(id) => Console.print("transfer leadership to {id}")
+    :wait(reason) => Console.print("{reason}")
+    :done => Console.print("c can be shut down")
+  }
+}
+```
+
+This prints `append to the log: voters a, b, c; learners d`. For a whole change, with an outage and a handoff, see demo/main.stet, which `stet run demo/main.stet` runs.
+
+## Calls
+
+A leader makes one `Coordinator` when it's elected, and drops it when it steps down.
+
+| Call | When |
+|-|-|
+| `Coordinator(leader, latest, latest_at, term_start, max_lag: 100)` | On election. `latest` is the last configuration in the leader's log, **committed or not**, and `latest_at` is its index. `term_start` is the index of the leader's own first entry. Entries count from 1. |
+| `report_health(id, is_healthy)` | When a member's health changes. Only the leader starts out healthy. |
+| `report_progress(id, index)` | When you learn the last entry that a member shares with the leader. |
+| `report_commit_index(index)` | When the commit index moves. |
+| `report_committed(configuration, index)` | When a configuration commits. |
+| `report_not_appended()` | If the log refused a proposal. Never for one that's only slow to commit. |
+| `report_handoff_failed()` | When you give up on a handoff, usually after an election timeout. The next one goes to another member if it can. |
+| `next_step(goal)` | After any report, or on a timer. Carry out what it returns, since a step is only returned once. |
+
+`Goal(voters, learners: [])` names **every** member that should remain, so list any read replicas as its learners. You may change the goal at any time. To cancel a change, go back to the old voters.
+
+A member is *caught up* if it has the current configuration's entry and an entry of this leader's, and is at most `max_lag` entries behind the commit index. Set that to what a follower can take in well within an election timeout.
+
+| Step | What to do |
+|-|-|
+| `:propose(configuration)` | Append it to the log. |
+| `:hand_over(id)` | Stop taking writes, send that member the rest of the log, and tell it to start an election. |
+| `:wait(reason)` | Nothing yet. |
+| `:done` | The goal is committed, and the members that it leaves out can be shut down. |
+
+| Reason | What it means |
+|-|-|
+| `:new_leader` | The leader's first entry hasn't committed. |
+| `:uncommitted_change` | The last configuration hasn't committed. |
+| `:handing_over(id)` | A handoff is under way. |
+| `:no_quorum(voters, unhealthy)` | The healthy members aren't a majority of that set. |
+| `:unhealthy_learners(ids)` | These are due a vote, and aren't healthy. |
+| `:catching_up(ids)` | These are too far behind to get a vote or to make up a quorum. |
+| `:unexpected_change(index)` | A configuration was committed that this coordinator didn't propose. Make a new coordinator from the log. |
+
+Steps, reasons and configurations print as text. A `Configuration` and a `Goal` can be written as JSON or bytes, and are checked when they're read.
+
+## What your log has to do
+
+- Use a configuration as soon as it's appended, as in Raft, and send the log to all of its `members()`.
+- Count votes with `configuration.has_quorum(ids)`, and find what may commit with `configuration.quorum_index(progress)`. Raft's rule still applies, that only an entry of the leader's own term is committed by counting.
+- Let a member answer a request for its vote even if its own configuration doesn't yet make it a voter.
+- Append an entry at the start of each term.
+- Give every leader the same goal, for instance by keeping it in the log. A successor that has the old goal will undo the change.
+
+## What's proved
+
+These hold for any group, given what you've reported:
+
+- Any quorum of the configuration before a proposal shares a member with any quorum of the proposed one.
+- After a proposal there's no further step until you report it committed or not appended. A new coordinator takes no step until its first entry and the configuration that it was given have committed.
+- `has_quorum` and `quorum_index` count exactly a majority of the voters, and in the joint stage a majority of each set.
+- A proposal is only made if the healthy members are a quorum both before it and after it.
+- Whoever gains a vote is a learner that's healthy and caught up.
+- A leader never proposes to lose its vote. It only hands over while a quorum is healthy, to a healthy, caught-up voter that the next configuration keeps.
+- `:done` is returned exactly when the goal is committed, no step is under way, and the leader is a voter that has committed an entry of its own. No goal is more than three configurations away, and if every member is healthy and caught up, the coordinator only waits for a commit, a handoff or a replacement after `:unexpected_change`.
+- `next_step` never panics.
+
+## What's only tested
+
+- That a whole group stays safe across leaders, and reaches its goal once the faults end. tests/raft.tests runs the package in a small Raft, with partitions, crashes, wrong health reports and changing goals. Its messages can be lost, but aren't delayed.
+- Which successor is chosen, that a change goes on with a minority down, and which reason is given.
+- Refusing bad lists of names, and the text, JSON and bytes forms.
+
+Nothing can check that your reports are true. That indexes aren't negative, and that `term_start` is at least 1, is checked at run time, by a panic.
