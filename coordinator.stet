@@ -34,7 +34,7 @@ pub unique type Coordinator {
   pub readonly leader: Id,
   // The latest configuration in the log, not counting a proposal that has yet to commit.
   pub readonly configuration: Configuration,
-  configured_at: Index,
+  internal readonly configured_at: Index,
   term_start: Index,
   max_lag: Size,
   commit_index: Index,
@@ -55,6 +55,10 @@ pub unique type Coordinator {
   }
   claim every method except [report_committed] {
     identical(@configuration, old @configuration) and @configured_at == old @configured_at
+  }
+  // A proposal is pending until the log commits it or refuses it.
+  claim every method except [report_committed, report_not_appended] {
+    if old @state is :proposed(_) { identical(@state, old @state) }
   }
 
 // `latest` is the last configuration in the leader's log, committed or not, and `latest_at` is its
@@ -128,6 +132,9 @@ pub fn Coordinator.report_committed(edit self, take committed: Configuration, in
     identical(@configuration, old @configuration) and @configured_at == old @configured_at
   }
 
+  // Replaying the log changes nothing, even if an old entry equals the pending proposal.
+  claim if (old self).already_knows(committed, index) { identical(@state, old @state) }
+
   claim @commit_index == max(old @commit_index, index)
 
   @report_commit_index(index)
@@ -147,6 +154,8 @@ pub fn Coordinator.report_committed(edit self, take committed: Configuration, in
 // Reports that the log refused the last proposal, so that it can be made again. Never call this for
 // one that's only slow to commit, since it's still in the log.
 pub fn Coordinator.report_not_appended(edit self) {
+  claim if old @state is :proposed(_) { @state is :idle } else { identical(@state, old @state) }
+
   if @state is :proposed(_) { @state = :idle }
 }
 
@@ -297,6 +306,11 @@ pub spec fn Coordinator.all_are_ready(self) -> Bool {
       @healthy.has(id) and @is_caught_up(id)
     }
   }
+}
+
+// This is the current configuration's entry, or an earlier one.
+pub spec fn Coordinator.already_knows(self, committed: Configuration, index: Index) -> Bool {
+  index < @configured_at or (index == @configured_at and committed == @configuration)
 }
 
 // The coordinator is waiting for this proposal to commit, or has stopped for good.

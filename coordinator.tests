@@ -73,9 +73,26 @@ test "a proposal that the log refused is made again" {
 test "an old entry isn't mistaken for the proposal that it equals" {
   var coordinator = leading(trio(), "b c")
   expect coordinator.next_step(without_c()) == :propose(trio_and_learner())
-  coordinator.report_committed(trio_and_learner(), 4)
+  coordinator.report_committed(trio_and_learner(), each(1..5))
   coordinator.report_committed(trio(), 5)
   expect coordinator.next_step(without_c()) == :wait(:uncommitted_change)
+}
+
+test "a change that was undone and is proposed again isn't ended by its first entry" {
+  var coordinator = leading(trio(), "b c")
+  expect coordinator.next_step(without_c()) == :propose(trio_and_learner())
+  coordinator.report_committed(trio_and_learner(), 11)
+  coordinator.replicate("b c", 11)
+  expect coordinator.next_step(Goal(["a", "b", "c"])) == :propose(trio())
+  coordinator.report_committed(trio(), 20)
+  coordinator.replicate("b c d", 20)
+  expect coordinator.next_step(without_c()) == :propose(trio_and_learner())
+
+  coordinator.report_committed(trio_and_learner(), 11)
+  expect coordinator.next_step(without_c()) == :wait(:uncommitted_change)
+  coordinator.report_committed(trio_and_learner(), 21)
+  coordinator.replicate("b c d", 21)
+  expect coordinator.says(without_c()) == "propose voters a, b, c -> a, b, d"
 }
 
 test "a configuration that the coordinator didn't propose stops it for good" {

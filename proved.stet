@@ -14,34 +14,47 @@ pub fn can_split(edit coordinator: Coordinator, goal: Goal, one: Set<Id>, other:
   before.has_quorum(one) and after.has_quorum(other) and not one.has_any(other)
 }
 
-// Every call on a coordinator, apart from the report that a proposal never reached the log.
+// Every call on a coordinator.
 pub type Call =
   | health(Id, Bool)
   | progress(Id, Index)
   | commit_index(Index)
   | committed(Configuration, Index)
+  | not_appended
   | handoff_failed
   | next_step(Goal)
 
-// Whatever else happens after a proposal, there's no further step until it's reported committed.
+// Makes a call, and returns whether it was answered with anything but a wait.
+fn gets_a_step(edit coordinator: Coordinator, call: Call) -> Bool {
+  match call {
+    :health(id, is_healthy) => coordinator.report_health(id, is_healthy)
+    :progress(id, index) => coordinator.report_progress(id, index)
+    :commit_index(index) => coordinator.report_commit_index(index)
+    :committed(configuration, index) => coordinator.report_committed(configuration, index)
+    :not_appended => coordinator.report_not_appended()
+    :handoff_failed => coordinator.report_handoff_failed()
+    :next_step(goal) => return coordinator.next_step(goal) is not :wait(_)
+  }
+
+  false
+}
+
+// Whatever else happens after a proposal, there's no further step until it's reported refused, or
+// committed at a later entry than the configuration that it replaces.
 pub fn can_overtake_a_change(edit coordinator: Coordinator, goal: Goal, calls: [Call]) -> Bool {
   claim not result
 
+  replaced_at = coordinator.configured_at
   :propose(proposal) = coordinator.next_step(goal) else return false
   for call in calls {
-    invariant coordinator.is_held_by(proposal)
+    invariant coordinator.is_held_by(proposal) and coordinator.configured_at == replaced_at
 
-    match call {
-      :health(id, is_healthy) => coordinator.report_health(id, is_healthy)
-      :progress(id, index) => coordinator.report_progress(id, index)
-      :commit_index(index) => coordinator.report_commit_index(index)
-      :committed(configuration, index) => {
-        if configuration == proposal { return false }
-        coordinator.report_committed(configuration, index)
-      }
-      :handoff_failed => coordinator.report_handoff_failed()
-      :next_step(later_goal) => if coordinator.next_step(later_goal) is not :wait(_) { return true }
+    if call is :not_appended { return false }
+    if call is :committed(committed, index) and committed == proposal and index > replaced_at {
+      return false
     }
+
+    if gets_a_step(edit coordinator, call) { return true }
   }
 
   false
