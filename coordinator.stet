@@ -60,6 +60,10 @@ pub unique type Coordinator {
   claim every method except [report_committed, report_not_appended] {
     if old @state is :proposed(_) { identical(@state, old @state) }
   }
+  // Nothing restarts a coordinator that has stopped.
+  claim every method {
+    if (old self).has_stopped() { identical(@state, old @state) }
+  }
 
 // `latest` is the last configuration in the leader's log, committed or not, and `latest_at` is its
 // index. `term_start` is the index of the first entry of this leader's term. A member that's more
@@ -123,17 +127,23 @@ pub fn Coordinator.report_commit_index(edit self, index: Index) {
 // Reports a committed configuration and its index. Earlier ones may be reported too, as they are
 // when a new leader applies its log.
 pub fn Coordinator.report_committed(edit self, take committed: Configuration, index: Index) {
+  spec is_known = (old self).already_knows(old committed, index)
+  spec is_awaited = (old self).awaits(old committed, index)
+
   // The configuration only ever changes to the one that was proposed.
-  claim if old @state is :proposed(proposal)
-      and committed == proposal
-      and index > old @configured_at {
-    @configuration == proposal and @configured_at == index and @state is :idle
+  claim if is_awaited {
+    @configuration == old committed and @configured_at == index and @state is :idle
   } else {
     identical(@configuration, old @configuration) and @configured_at == old @configured_at
   }
 
   // Replaying the log changes nothing, even if an old entry equals the pending proposal.
-  claim if (old self).already_knows(committed, index) { identical(@state, old @state) }
+  claim if is_known { identical(@state, old @state) }
+
+  // Any other configuration stops the coordinator, whatever step is under way.
+  claim if not is_known and not is_awaited and not (old self).has_stopped() {
+    @state is :stopped(at) and at == index
+  }
 
   claim @commit_index == max(old @commit_index, index)
 
@@ -313,7 +323,14 @@ pub spec fn Coordinator.already_knows(self, committed: Configuration, index: Ind
   index < @configured_at or (index == @configured_at and committed == @configuration)
 }
 
+// This is the pending proposal, at an entry that could be its own.
+pub spec fn Coordinator.awaits(self, committed: Configuration, index: Index) -> Bool {
+  @state is :proposed(proposal) and committed == proposal and index > @configured_at
+}
+
+pub spec fn Coordinator.has_stopped(self) -> Bool { @state is :stopped(_) }
+
 // The coordinator is waiting for this proposal to commit, or has stopped for good.
 pub spec fn Coordinator.is_held_by(self, proposal: Configuration) -> Bool {
-  @state is :stopped(_) or (@state is :proposed(pending) and identical(pending, proposal))
+  @has_stopped() or (@state is :proposed(pending) and identical(pending, proposal))
 }

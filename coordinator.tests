@@ -105,6 +105,12 @@ test "a configuration that the coordinator didn't propose stops it for good" {
   expect coordinator.next_step(without_c()) == :wait(:unexpected_change(index))
 }
 
+test "a later entry that the coordinator didn't propose stops it, even if it changes nothing" {
+  var coordinator = leading(trio(), "b c")
+  coordinator.report_committed(trio(), 11)
+  expect coordinator.next_step(without_c()) == :wait(:unexpected_change(11))
+}
+
 test "the change pauses while a majority is down, and then goes on" {
   var coordinator = leading(trio(), "b")
   coordinator.report_health("b", false)
@@ -204,6 +210,15 @@ test "a new voter hands back before the joint stage is undone" {
 test "a leader that has already lost its vote hands over before anything else" {
   var coordinator = leading(Configuration(["b", "c"]), "b c")
   expect coordinator.next_step(each(Goal(["b", "c"]), Goal(["a"]))) == :hand_over("b")
+}
+
+test "a configuration that the coordinator didn't propose stops it during a handoff" {
+  index = each(5, 7, 11)
+  var coordinator = leading(a_leaving(), "b c d")
+  expect coordinator.next_step(without_a()) == :hand_over("b")
+  coordinator.report_committed(trio(), index)
+  coordinator.report_handoff_failed()
+  expect coordinator.next_step(without_a()) == :wait(:unexpected_change(index))
 }
 
 test "a report about one kind of step doesn't end the other kind" {

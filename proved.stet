@@ -60,6 +60,28 @@ pub fn can_overtake_a_change(edit coordinator: Coordinator, goal: Goal, calls: [
   false
 }
 
+// Once a later configuration is reported committed, the coordinator either adopts it or never takes
+// another step. So no step starts from a configuration that's known to have been replaced.
+pub fn can_act_on_a_replaced_configuration(
+  edit coordinator: Coordinator,
+  committed: Configuration,
+  index: Index,
+  calls: [Call],
+) -> Bool {
+  claim not result
+
+  if index < coordinator.configured_at { return false }
+  coordinator.report_committed(committed, index)
+  if coordinator.configuration == committed and coordinator.configured_at == index { return false }
+  for call in calls {
+    invariant coordinator.has_stopped()
+
+    if gets_a_step(edit coordinator, call) { return true }
+  }
+
+  false
+}
+
 // Any goal is at most three changes away.
 pub fn after_three_changes(start: Configuration, goal: Goal) -> Configuration {
   claim is_at(result, goal)
