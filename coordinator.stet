@@ -53,12 +53,23 @@ pub unique type Coordinator {
   claim every method except [report_commit_index, report_committed] {
     @commit_index == old @commit_index
   }
+  claim every method except [report_handoff_failed] {
+    identical(@failed_handoffs, old @failed_handoffs)
+  }
   claim every method except [report_committed] {
     identical(@configuration, old @configuration) and @configured_at == old @configured_at
   }
   // A proposal is pending until the log commits it or refuses it.
   claim every method except [report_committed, report_not_appended] {
     if old @state is :proposed(_) { identical(@state, old @state) }
+  }
+  // A handoff is under way until it fails, or the coordinator stops.
+  claim every method except [report_committed, report_handoff_failed] {
+    if old @state is :handing_over(_) { identical(@state, old @state) }
+  }
+  // No other report holds up a coordinator that's idle.
+  claim every method except [report_committed, next_step] {
+    if old @state is :idle { @state is :idle }
   }
   // Nothing restarts a coordinator that has stopped.
   claim every method {
@@ -79,6 +90,7 @@ pub fn Coordinator.new(
   claim result.leader == leader and result.term_start == term_start and result.max_lag == max_lag
   claim identical(result.configuration, old latest) and result.configured_at == latest_at
   claim result.state is :idle and result.commit_index == 0 and result.progress.is_empty()
+  claim result.failed_handoffs.is_empty()
   claim every id: Id { result.healthy.has(id) == (id == leader) }
 
   var healthy = Set<Id>()
@@ -172,6 +184,16 @@ pub fn Coordinator.report_not_appended(edit self) {
 // Reports that the leader has given up on a handoff, usually after an election timeout. The next
 // one goes to another member, if there's one that's fit for it.
 pub fn Coordinator.report_handoff_failed(edit self) {
+  claim if old @state is :handing_over(_) { @state is :idle } else { identical(@state, old @state) }
+  claim every other: Id {
+    @failures_of(other)
+      == if (old self).is_handing_over_to(other) {
+        min((old self).failures_of(other) + 1, Int.max_value())
+      } else {
+        (old self).failures_of(other)
+      }
+  }
+
   :handing_over(id) = @state else return
   @failed_handoffs.increment(id)
   @state = :idle
@@ -206,7 +228,8 @@ pub fn Coordinator.next_step(edit self, goal: Goal) -> Step {
 
   // One step at a time.
   claim if result is not :wait(_) { (old self).is_settled() }
-  claim if result is :propose(_) | :hand_over(_) { not @is_settled() }
+  claim if result is :propose(next) { @state is :proposed(pending) and identical(pending, next) }
+  claim if result is :hand_over(id) { @is_handing_over_to(id) }
   claim if result is :wait(_) | :done { identical(@state, old @state) }
 
   claim if result is :propose(next) { @configuration.next_toward(goal) == next }
@@ -327,6 +350,13 @@ pub spec fn Coordinator.already_knows(self, committed: Configuration, index: Ind
 pub spec fn Coordinator.awaits(self, committed: Configuration, index: Index) -> Bool {
   @state is :proposed(proposal) and committed == proposal and index > @configured_at
 }
+
+pub spec fn Coordinator.is_handing_over_to(self, id: Str) -> Bool {
+  @state is :handing_over(successor) and successor == id
+}
+
+// How many handoffs to this member have failed.
+pub spec fn Coordinator.failures_of(self, id: Str) -> Int { @failed_handoffs.get(id) else 0 }
 
 pub spec fn Coordinator.has_stopped(self) -> Bool { @state is :stopped(_) }
 

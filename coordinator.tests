@@ -221,6 +221,18 @@ test "a configuration that the coordinator didn't propose stops it during a hand
   expect coordinator.next_step(without_a()) == :wait(:unexpected_change(index))
 }
 
+test "a handoff is under way until it's reported failed, even if the successor goes down" {
+  var coordinator = leading(a_leaving(), "b c d")
+  expect coordinator.next_step(without_a()) == :hand_over("b")
+  coordinator.report_health("b", false)
+  coordinator.report_progress("b", 0)
+  coordinator.report_committed(a_leaving(), 5)
+  coordinator.replicate("c d", 11)
+  expect coordinator.next_step(without_a()) == :wait(:handing_over("b"))
+  coordinator.report_handoff_failed()
+  expect coordinator.next_step(without_a()) == :hand_over("c")
+}
+
 test "a report about one kind of step doesn't end the other kind" {
   var proposing = leading(trio(), "b c")
   expect proposing.next_step(without_a()) is :propose(_)

@@ -60,6 +60,21 @@ pub fn can_overtake_a_change(edit coordinator: Coordinator, goal: Goal, calls: [
   false
 }
 
+// Whatever else happens after a handoff begins, there's no further step until it's reported failed.
+pub fn can_overtake_a_handoff(edit coordinator: Coordinator, goal: Goal, calls: [Call]) -> Bool {
+  claim not result
+
+  :hand_over(successor) = coordinator.next_step(goal) else return false
+  for call in calls {
+    invariant coordinator.is_handing_over_to(successor) or coordinator.has_stopped()
+
+    if call is :handoff_failed { return false }
+    if gets_a_step(edit coordinator, call) { return true }
+  }
+
+  false
+}
+
 // Once a later configuration is reported committed, the coordinator either adopts it or never takes
 // another step. So no step starts from a configuration that's known to have been replaced.
 pub fn can_act_on_a_replaced_configuration(
