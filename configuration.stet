@@ -107,6 +107,12 @@ fn has_majority(voters: Set<Id>, agreeing: Set<Id>) -> Bool {
   voters.count(id => agreeing.has(id)) > voters.size / 2
 }
 
+// A quorum is still one when others join it.
+pub proof fn more_is_a_quorum(configuration: Configuration, fewer: Set<Id>, more: Set<Id>) {
+  require every id in fewer { more.has(id) }
+  claim if configuration.has_quorum(fewer) { configuration.has_quorum(more) }
+}
+
 // The last entry that a quorum holds, given the last one that each member holds. A member that's
 // left out holds none.
 pub fn Configuration.quorum_index(self, progress: Map<Id, Index>) -> Index {

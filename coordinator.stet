@@ -1,6 +1,6 @@
 // Keeps what a leader has reported, and decides the group's next step.
 
-import ./configuration { Configuration, Goal, Id, Index, is_at, shares_a_set }
+import ./configuration { Configuration, Goal, Id, Index, is_at, more_is_a_quorum, shares_a_set }
 import ./waiting { Reason, obstacle }
 
 const default_max_lag = 100
@@ -226,6 +226,9 @@ fn Coordinator.ready(self) -> Set<Id> {
 pub fn Coordinator.next_step(edit self, goal: Goal) -> Step {
   claim never panics
 
+  // So all that `plan` claims is true of this function too.
+  claim identical(result, (old self).plan(goal))
+
   // One step at a time.
   claim if result is not :wait(_) { (old self).is_settled() }
   claim if result is :propose(next) { @state is :proposed(pending) and identical(pending, next) }
@@ -266,9 +269,6 @@ pub fn Coordinator.next_step(edit self, goal: Goal) -> Step {
   claim (result is :done)
     == ((old self).is_settled() and is_at(@configuration, goal) and goal.voters.has(@leader))
 
-  // A group in good shape is never kept waiting.
-  claim if (old self).is_settled() and @all_are_ready() { result is not :wait(_) }
-
   step = @plan(goal)
   match step {
     :propose(next) => @state = :proposed(next)
@@ -280,10 +280,28 @@ pub fn Coordinator.next_step(edit self, goal: Goal) -> Step {
 }
 
 fn Coordinator.plan(self, goal: Goal) -> Step {
+  // A step needs a ready quorum and ready newcomers, and waits for nobody else.
+  claim (result is :propose(_))
+    == (@is_settled()
+      and @configuration.next_toward(goal) is some(next)
+      and @leader_keeps_its_vote(next)
+      and @is_ready_for(next))
+
+  claim if @configuration.next_toward(goal) returns next {
+    (result is :hand_over(_))
+      == (@is_settled()
+        and not @leader_keeps_its_vote(next else @configuration)
+        and @is_ready_for(@configuration))
+  }
+
+  // A group whose voters are in good shape is never kept waiting, whatever its read replicas do.
+  claim if @is_settled() and @voters_are_ready(goal) { result is not :wait(_) }
+
   if @unfinished_business() is some(reason) { return :wait(reason) }
 
   // A departing leader stays until the joint stage, in which any of the new voters can be elected.
   ready = @ready()
+  proof more_is_a_quorum(@configuration, ready, @healthy)
   lasting = @configuration.lasting_voters(goal)
   if not lasting.has(@leader) {
     if obstacle(@configuration, @configuration, @healthy, ready) is some(reason) {
@@ -294,6 +312,7 @@ fn Coordinator.plan(self, goal: Goal) -> Step {
   }
 
   next = @configuration.next_toward(goal) else return :done
+  proof more_is_a_quorum(next, ready, @healthy)
   if obstacle(@configuration, next, @healthy, ready) is some(reason) { return :wait(reason) }
   :propose(next)
 }
@@ -332,10 +351,22 @@ pub spec fn Coordinator.is_settled(self) -> Bool {
   @state is :idle and @commit_index >= @configured_at and @commit_index >= @term_start
 }
 
-// Every member of the configuration is healthy and caught up.
-pub spec fn Coordinator.all_are_ready(self) -> Bool {
+pub spec fn Coordinator.leader_keeps_its_vote(self, next: Configuration) -> Bool {
+  @configuration.is_voter(@leader) and next.is_voter(@leader)
+}
+
+// The members that are healthy and caught up are a quorum both now and in this configuration, and
+// include everyone that it gives a vote.
+pub spec fn Coordinator.is_ready_for(self, next: Configuration) -> Bool {
+  @configuration.has_quorum(@ready())
+    and next.has_quorum(@ready())
+    and every id in next.voters { @configuration.is_voter(id) or @ready().has(id) }
+}
+
+// Every voter, and every learner that's to become one, is healthy and caught up.
+pub spec fn Coordinator.voters_are_ready(self, goal: Goal) -> Bool {
   every id: Id {
-    if @configuration.is_voter(id) or @configuration.learners.has(id) {
+    if @configuration.is_voter(id) or (@configuration.learners.has(id) and goal.voters.has(id)) {
       @healthy.has(id) and @is_caught_up(id)
     }
   }

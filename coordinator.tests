@@ -119,6 +119,25 @@ test "the change pauses while a majority is down, and then goes on" {
   expect coordinator.next_step(without_c()) is :propose(_)
 }
 
+test "a read replica that's down or behind holds up no step" {
+  goal = Goal(["a", "b", "d"], ["r"])
+  var coordinator = leading(Configuration(["a", "b", "c"], ["r"]), "b")
+  coordinator.report_health("r", each(false, true))
+  stops = [
+    Configuration(["a", "b", "c"], ["d", "r"]),
+    Configuration(["a", "b", "d"], ["r"], outgoing: ["a", "b", "c"]),
+    Configuration(["a", "b", "d"], ["r"]),
+  ]
+
+  for at, stop in stops {
+    expect coordinator.next_step(goal) == :propose(stop)
+    coordinator.replicate("b d", 11 + at)
+    coordinator.report_committed(stop, 11 + at)
+  }
+
+  expect coordinator.next_step(goal) == :done
+}
+
 test "a leader that's reported unhealthy doesn't count toward a quorum" {
   var coordinator = leading(trio(), "b")
   coordinator.report_health("a", false)
@@ -195,6 +214,16 @@ test "the leader doesn't hand over to a member that's behind" {
 test "the leader doesn't hand over unless its successor could be elected" {
   var coordinator = leading(a_leaving(), "b")
   expect coordinator.says(without_a()) == "no healthy majority of b, c, d (not healthy: c, d)"
+}
+
+test "a step waits for a quorum that's caught up, and not just healthy" {
+  var proposing = leading(trio(), "b")
+  proposing.report_progress("b", 9)
+  expect proposing.says(without_c()) == "waiting for b to catch up"
+
+  var handing = leading(a_leaving(), "b d")
+  handing.report_progress("d", 9)
+  expect handing.says(without_a()) == "waiting for d to catch up"
 }
 
 test "a successor that the latest goal keeps is preferred" {
