@@ -107,6 +107,14 @@ fn has_majority(voters: Set<Id>, agreeing: Set<Id>) -> Bool {
   voters.count(id => agreeing.has(id)) > voters.size / 2
 }
 
+pub proof fn all_are_a_quorum(configuration: Configuration, agreeing: Set<Id>) {
+  require every id: Id {
+    if configuration.is_voter(id) { agreeing.has(id) }
+  }
+
+  claim configuration.has_quorum(agreeing)
+}
+
 // A quorum is still one when others join it.
 pub proof fn more_is_a_quorum(configuration: Configuration, fewer: Set<Id>, more: Set<Id>) {
   require every id in fewer { more.has(id) }

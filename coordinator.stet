@@ -1,7 +1,9 @@
 // Keeps what a leader has reported, and decides the group's next step.
 
-import ./configuration { Configuration, Goal, Id, Index, is_at, more_is_a_quorum, shares_a_set }
-import ./waiting { Reason, obstacle }
+import ./configuration {
+  Configuration, Goal, Id, Index, all_are_a_quorum, is_at, more_is_a_quorum, shares_a_set,
+}
+import ./waiting { Reason, is_a_set_of, lacks_majority, obstacle }
 
 const default_max_lag = 100
 
@@ -297,11 +299,18 @@ fn Coordinator.plan(self, goal: Goal) -> Step {
   // A group whose voters are in good shape is never kept waiting, whatever its read replicas do.
   claim if @is_settled() and @voters_are_ready(goal) { result is not :wait(_) }
 
+  claim if result is :wait(reason) { @bears_out(reason, goal) }
+  claim if @has_stopped() { result is :wait(:unexpected_change(_)) }
+
   if @unfinished_business() is some(reason) { return :wait(reason) }
 
   // A departing leader stays until the joint stage, in which any of the new voters can be elected.
   ready = @ready()
   proof more_is_a_quorum(@configuration, ready, @healthy)
+  prove if @voters_are_ready(goal) { @configuration.has_quorum(ready) } by {
+    all_are_a_quorum(@configuration, ready)
+  }
+
   lasting = @configuration.lasting_voters(goal)
   if not lasting.has(@leader) {
     if obstacle(@configuration, @configuration, @healthy, ready) is some(reason) {
@@ -313,6 +322,7 @@ fn Coordinator.plan(self, goal: Goal) -> Step {
 
   next = @configuration.next_toward(goal) else return :done
   proof more_is_a_quorum(next, ready, @healthy)
+  prove if @voters_are_ready(goal) { next.has_quorum(ready) } by { all_are_a_quorum(next, ready) }
   if obstacle(@configuration, next, @healthy, ready) is some(reason) { return :wait(reason) }
   :propose(next)
 }
@@ -366,7 +376,7 @@ pub spec fn Coordinator.is_ready_for(self, next: Configuration) -> Bool {
 // Every voter, and every learner that's to become one, is healthy and caught up.
 pub spec fn Coordinator.voters_are_ready(self, goal: Goal) -> Bool {
   every id: Id {
-    if @configuration.is_voter(id) or (@configuration.learners.has(id) and goal.voters.has(id)) {
+    if @configuration.is_voter(id) or @is_due_a_vote(id, goal) {
       @healthy.has(id) and @is_caught_up(id)
     }
   }
@@ -394,4 +404,28 @@ pub spec fn Coordinator.has_stopped(self) -> Bool { @state is :stopped(_) }
 // The coordinator is waiting for this proposal to commit, or has stopped for good.
 pub spec fn Coordinator.is_held_by(self, proposal: Configuration) -> Bool {
   @has_stopped() or (@state is :proposed(pending) and identical(pending, proposal))
+}
+
+// What a reason says is so, and it only names members that have a vote or are due one.
+pub spec fn Coordinator.bears_out(self, reason: Reason, goal: Goal) -> Bool {
+  match reason {
+    :new_leader => @commit_index < @term_start
+    :uncommitted_change => @state is :proposed(_) or @commit_index < @configured_at
+    :handing_over(id) => @is_handing_over_to(id)
+    :unexpected_change(index) => @state is :stopped(at) and at == index
+    :no_quorum(voters, unhealthy) => (is_a_set_of(voters, @configuration)
+        or identical(voters, goal.voters))
+      and lacks_majority(voters, unhealthy, @healthy)
+    :unhealthy_learners(ids) => ids.size > 0
+      and every id in ids { @is_due_a_vote(id, goal) and not @healthy.has(id) }
+    :catching_up(ids) => ids.size > 0 and every id in ids {
+      (@configuration.is_voter(id) or @is_due_a_vote(id, goal))
+        and @healthy.has(id)
+        and not @is_caught_up(id)
+    }
+  }
+}
+
+pub spec fn Coordinator.is_due_a_vote(self, id: Str, goal: Goal) -> Bool {
+  @configuration.learners.has(id) and goal.voters.has(id)
 }

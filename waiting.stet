@@ -53,13 +53,22 @@ pub fn obstacle(
       and next.has_quorum(ready)
       and every id in next.voters { current.is_voter(id) or (healthy.has(id) and ready.has(id)) })
 
-  // A reason only blames members that are at fault.
-  claim if result is some(:no_quorum(_, ids) | :unhealthy_learners(ids)) {
-    every id in ids { not healthy.has(id) }
+  // A reason blames somebody, and only members that are at fault and that the step depends on.
+  claim if result is some(:no_quorum(voters, unhealthy)) {
+    (is_a_set_of(voters, current) or is_a_set_of(voters, next))
+      and lacks_majority(voters, unhealthy, healthy)
+  }
+
+  claim if result is some(:unhealthy_learners(ids)) {
+    ids.size > 0 and every id in ids {
+      next.is_voter(id) and not current.is_voter(id) and not healthy.has(id)
+    }
   }
 
   claim if result is some(:catching_up(ids)) {
-    every id in ids { healthy.has(id) and not ready.has(id) }
+    ids.size > 0 and every id in ids {
+      (current.is_voter(id) or next.is_voter(id)) and healthy.has(id) and not ready.has(id)
+    }
   }
 
   if short_set(current, next, healthy) is some(voters) {
@@ -71,10 +80,28 @@ pub fn obstacle(
   if not ready.has_all(newcomers) { return :catching_up(newcomers.difference(ready)) }
 
   voters = try short_set(current, next, ready)
+  proof someone_is_behind(voters, healthy, ready)
   :catching_up(voters.intersection(healthy).difference(ready))
 }
 
 // A set of voters, in either configuration, in which these members aren't a majority.
 fn short_set(current: Configuration, next: Configuration, members: Set<Id>) -> read Set<Id>? {
   current.set_without_majority(members) else next.set_without_majority(members)
+}
+
+// No more than half of these voters are healthy, and `unhealthy` is the rest of them.
+pub spec fn lacks_majority(voters: Set<Id>, unhealthy: Set<Id>, healthy: Set<Id>) -> Bool {
+  voters.size > 0 and 2 * voters.count(id => healthy.has(id)) <= voters.size and every id: Id {
+    unhealthy.has(id) == (voters.has(id) and not healthy.has(id))
+  }
+}
+
+// If more of these voters are healthy than are ready, one of them is healthy and not ready.
+proof fn someone_is_behind(voters: Set<Id>, healthy: Set<Id>, ready: Set<Id>) {
+  require voters.count(id => healthy.has(id)) > voters.count(id => ready.has(id))
+  claim any id in voters { healthy.has(id) and not ready.has(id) }
+}
+
+pub spec fn is_a_set_of(voters: Set<Id>, configuration: Configuration) -> Bool {
+  identical(voters, configuration.voters) or identical(voters, configuration.outgoing)
 }
