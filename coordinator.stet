@@ -286,18 +286,27 @@ fn Coordinator.plan(self, goal: Goal) -> Step {
   claim (result is :propose(_))
     == (@is_settled()
       and @configuration.next_toward(goal) is some(next)
-      and @leader_keeps_its_vote(next)
+      and @keeps_its_vote(@leader, next)
       and @is_ready_for(next))
 
   claim if @configuration.next_toward(goal) returns next {
     (result is :hand_over(_))
       == (@is_settled()
-        and not @leader_keeps_its_vote(next else @configuration)
+        and not @keeps_its_vote(@leader, next else @configuration)
         and @is_ready_for(@configuration))
   }
 
   // A group whose voters are in good shape is never kept waiting, whatever its read replicas do.
   claim if @is_settled() and @voters_are_ready(goal) { result is not :wait(_) }
+
+  // Of the fit members that keep their votes, none would be a better successor.
+  claim if result is :hand_over(id) and @configuration.next_toward(goal) returns next {
+    every other: Id {
+      if @ready().has(other) and @keeps_its_vote(other, next else @configuration) {
+        not @is_better_successor(other, id, goal)
+      }
+    }
+  }
 
   claim if result is :wait(reason) { @bears_out(reason, goal) }
   claim if @has_stopped() { result is :wait(:unexpected_change(_)) }
@@ -331,6 +340,7 @@ fn Coordinator.plan(self, goal: Goal) -> Step {
 // and never takes over can't hold up the change.
 fn Coordinator.successor(self, candidates: Set<Id>, goal: Goal) -> Id {
   claim candidates.has(result)
+  claim every other in candidates { not @is_better_successor(other, result, goal) }
 
   candidates.keys().min_by(
     id => (
@@ -361,8 +371,17 @@ pub spec fn Coordinator.is_settled(self) -> Bool {
   @state is :idle and @commit_index >= @configured_at and @commit_index >= @term_start
 }
 
-pub spec fn Coordinator.leader_keeps_its_vote(self, next: Configuration) -> Bool {
-  @configuration.is_voter(@leader) and next.is_voter(@leader)
+pub spec fn Coordinator.keeps_its_vote(self, id: Str, next: Configuration) -> Bool {
+  @configuration.is_voter(id) and next.is_voter(id)
+}
+
+// Fewer failed handoffs count first, then a vote in the goal, then a longer log, and then the name.
+pub spec fn Coordinator.is_better_successor(self, a: Str, b: Str, goal: Goal) -> Bool {
+  if @failures_of(a) != @failures_of(b) { return @failures_of(a) < @failures_of(b) }
+  if goal.voters.has(a) != goal.voters.has(b) { return goal.voters.has(a) }
+  a_holds = @progress.get(a) else 0
+  b_holds = @progress.get(b) else 0
+  if a_holds != b_holds { a_holds > b_holds } else { a < b }
 }
 
 // The members that are healthy and caught up are a quorum both now and in this configuration, and

@@ -231,6 +231,15 @@ test "a successor that the latest goal keeps is preferred" {
   expect coordinator.next_step(Goal(["d", "e"])) == :hand_over("d")
 }
 
+test "a successor's failures count before the goal, and the goal before its log" {
+  var coordinator = leading(a_leaving(), "d c b")
+  coordinator.report_progress("c", 12)
+  for id in ["d", "c", "b", "d"] {
+    expect coordinator.next_step(Goal(["d", "e"])) == :hand_over(id)
+    coordinator.report_handoff_failed()
+  }
+}
+
 test "a new voter hands back before the joint stage is undone" {
   var coordinator = leading(Configuration(["a"], outgoing: ["b"]), "b")
   expect coordinator.next_step(Goal(["b"])) == :hand_over("b")
