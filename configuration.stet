@@ -74,7 +74,11 @@ fn set_of(ids: [Id]) -> Set<Id> fails Invalid {
   set
 }
 
-pub fn Configuration.is_joint(self) -> Bool { not @outgoing.is_empty() }
+pub fn Configuration.is_joint(self) -> Bool {
+  claim result == (@outgoing.size > 0)
+
+  not @outgoing.is_empty()
+}
 
 // Whether a member has a vote, in either set.
 pub fn Configuration.is_voter(self, id: Str) -> Bool {
@@ -84,7 +88,11 @@ pub fn Configuration.is_voter(self, id: Str) -> Bool {
 }
 
 // Everyone that the leader has to send its log to.
-pub fn Configuration.members(self) -> Set<Id> { @voters.union(@outgoing).union(@learners) }
+pub fn Configuration.members(self) -> Set<Id> {
+  claim every id: Id { result.has(id) == (@is_voter(id) or @learners.has(id)) }
+
+  @voters.union(@outgoing).union(@learners)
+}
 
 // Whether these members can decide something, such as an election. Learners and strangers among
 // them count for nothing.

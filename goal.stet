@@ -34,6 +34,27 @@ internal fn Configuration.next_toward(self, goal: Goal) -> Configuration? {
     }
   }
 
+  // Nobody that the goal names is ever left out, and any other learner is dropped.
+  claim if result is some(next) {
+    every id: Id {
+      next.learners.has(id)
+        == ((goal.voters.has(id) or goal.learners.has(id)) and not next.is_voter(id))
+    }
+  }
+
+  // The voters only change through the joint stage, which is finished unless the goal has gone
+  // back.
+  claim if result is some(next) {
+    if @outgoing.size > 0 {
+      next.outgoing.size == 0
+        and identical(next.voters, if goal.voters == @outgoing { @outgoing } else { @voters })
+    } else if next.outgoing.size > 0 {
+      identical(next.outgoing, @voters) and identical(next.voters, goal.voters)
+    } else {
+      identical(next.voters, @voters)
+    }
+  }
+
   if @is_joint() { return settled(@lasting_voters(goal), goal) }
 
   with_learners = settled(@voters, goal)
