@@ -42,6 +42,7 @@ pub Invalid is Shown {
 // Give `outgoing` only to rebuild a joint configuration from a format of your own.
 pub fn Configuration.new(voters: [Id], learners: [Id] = [], outgoing: [Id] = []) -> Configuration
     fails Invalid {
+  claim succeeds == describes_a_group(voters, learners, outgoing)
   claim if succeeds {
     every id: Id {
       result.voters.has(id) == voters.has(id)
@@ -62,16 +63,35 @@ pub fn Configuration.new(voters: [Id], learners: [Id] = [], outgoing: [Id] = [])
 
 // A repeated name is refused, since it's likely a slip that would leave the group a member short.
 fn set_of(ids: [Id]) -> Set<Id> fails Invalid {
+  claim succeeds == has_no_repeats(ids)
   claim if succeeds {
     every id: Id { result.has(id) == ids.has(id) }
   }
 
   var set = Set<Id>()
-  for id in ids {
+  for at, id in ids {
+    invariant has_no_repeats(ids[..at])
+    invariant every other: Id { set.has(other) == ids[..at].has(other) }
+
     if not set.add(id) { fail :listed_twice(id) }
   }
 
   set
+}
+
+// There's a voter, no list repeats a name, and no learner is a voter too.
+pub spec fn describes_a_group(voters: [Id], learners: [Id], outgoing: [Id]) -> Bool {
+  voters.size > 0
+    and has_no_repeats(voters)
+    and has_no_repeats(learners)
+    and has_no_repeats(outgoing)
+    and every id in learners { not voters.has(id) and not outgoing.has(id) }
+}
+
+pub spec fn has_no_repeats(ids: [Id]) -> Bool {
+  every later in 0..ids.size {
+    every earlier in 0..later { ids[earlier] != ids[later] }
+  }
 }
 
 pub fn Configuration.is_joint(self) -> Bool {

@@ -52,6 +52,7 @@ test "lists that don't describe a group are refused" {
   expect Configuration(["a"], learners: ["a"]) fails :listed_twice("a")
   expect Configuration(["a"], learners: ["b", "b"]) fails :listed_twice("b")
   expect Configuration(["a"], learners: ["b"], outgoing: ["b"]) fails :listed_twice("b")
+  expect Configuration(["a"], outgoing: ["b", "c", "b"]) fails :listed_twice("b")
   expect "{Invalid.no_voters}" == "a group needs at least one voter"
   expect "{Invalid.listed_twice("b")}" == "b is listed twice"
 }

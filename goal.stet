@@ -11,6 +11,7 @@ pub Goal is Equal
 pub Goal is Json, Bytes
 
 pub fn Goal.new(voters: [Id], learners: [Id] = []) -> Goal fails Invalid {
+  claim succeeds == describes_a_group(voters, learners, [])
   claim if succeeds {
     every id: Id {
       result.voters.has(id) == voters.has(id) and result.learners.has(id) == learners.has(id)
