@@ -1,5 +1,5 @@
 // Runs the package inside a small Raft, through elections, partitions, crashes, wrong health
-// reports and changes of mind. A message arrives at once or not at all.
+// reports and changes of mind. A message may be lost, repeated, or delayed past later ones.
 
 import membership { Configuration, Coordinator, Goal, Id, Index }
 import random
@@ -7,28 +7,60 @@ import random
 const names: List<Id> = ["a", "b", "c", "d", "e", "f"]
 
 data Entry { term: Int, configuration: Configuration? = none }
-type Leadership { coordinator: Coordinator, progress: Map<Id, Index>, commit_index: Index }
-type Node { term: Int, log: List<Entry>, leadership: Leadership? }
+
+// The term of a log's last entry, and its index.
+type Recency = (Int, Int)
+
+type Body =
+  | ask_for_vote(Recency)
+  | vote
+  | append(after: Recency, entries: List<Entry>, commit_index: Index)
+  | holds(Index)
+  | take_over
+  // The answer to a message from an earlier term.
+  | out_of_date
+
+data Message { sender: Id, receiver: Id, term: Int, body: Body }
+
+type Leadership {
+  coordinator: Coordinator,
+  progress: Map<Id, Index> = Map(),
+  // The coordinator has been told of the configurations up to this entry.
+  applied: Index = 0,
+  is_handing_over: Bool = false,
+}
+
+type Node {
+  log: List<Entry>,
+  term: Int = 0,
+  commit_index: Index = 0,
+  has_voted: Bool = false,
+  // The votes that it has, while it's a candidate.
+  votes: Set<Id>? = none,
+  leadership: Leadership? = none,
+}
 
 type Cluster {
   nodes: Map<Id, Node>,
+  in_flight: List<Message> = [],
+  delayed: List<Message> = [],
   // What an onlooker sees: the committed entries, the latest term in which any was committed, and
   // the terms that have had a leader.
   committed: List<Entry>,
-  committed_in: Int,
-  led_terms: Set<Int>,
-  // How often each kind of step was taken.
-  taken: Map<Text, Int>,
+  committed_in: Int = 0,
+  led_terms: Set<Int> = Set(),
+  // How often each kind of step or fault happened.
+  taken: Map<Text, Int> = Map(),
 }
 
 fn Cluster.new() -> Cluster {
   first = Entry { term: 0, configuration: Configuration(["a", "b", "c"]) }
   var nodes = Map<Id, Node>()
   for at, id in names {
-    nodes[id] = Node { term: 0, log: if at < 3 { [first] } else { [] }, leadership: none }
+    nodes[id] = Node { log: if at < 3 { [first] } else { [] } }
   }
 
-  Cluster { nodes, committed: [first], committed_in: 0, led_terms: Set(), taken: Map() }
+  Cluster { nodes, committed: [first] }
 }
 
 fn latest(log: [Entry]) -> (Configuration, Index)? {
@@ -39,70 +71,123 @@ fn latest(log: [Entry]) -> (Configuration, Index)? {
   none
 }
 
-fn Node.recency(self) -> (Int, Int) { (@log.last()?.term else 0, @log.size) }
+fn recency_of(log: [Entry]) -> Recency { (log.last()?.term else 0, log.size) }
 
 fn Node.hear_of(edit self, term: Int) {
   if term <= @term { return }
   @term = term
+  @has_voted = false
+  @votes = none
   @leadership = none
 }
 
 fn Cluster.leaders(self) -> List<Id> { names.filter(id => @nodes[id].leadership is not none) }
 
-fn Cluster.campaign(edit self, candidate: Str, reachable: [Id]) {
-  (configuration, configured_at) = latest(@nodes[candidate].log) else return
-  term = @nodes[candidate].term + 1
-  recency = @nodes[candidate].recency()
-  var votes = Set<Id>()
-  for id, edit node in @nodes {
-    if id != candidate and not reachable.has(id) { continue }
-    if node.term < term and node.recency() <= recency { votes.add(id) }
-    node.hear_of(term)
-  }
-
-  if not configuration.has_quorum(votes) { return }
-  expect @led_terms.add(term)
-  edit node = @nodes[candidate]
-  if term > @committed_in { expect node.log.first_items(@committed.size) == @committed }
-
-  node.log.push(Entry { term })
-  coordinator = Coordinator(candidate, configuration, configured_at, node.log.size, max_lag: 2)
-  node.leadership = Leadership { coordinator, progress: Map(), commit_index: 0 }
+fn Cluster.send(edit self, sender: Str, receiver: Str, take body: Body) {
+  @in_flight.push(Message { sender, receiver, term: @nodes[sender].term, body })
 }
 
-// Sends a follower at most `batch` of the entries that it lacks.
+fn Cluster.deliver(edit self, message: Message) {
+  (sender, receiver) = (message.sender, message.receiver)
+  edit node = @nodes[receiver]
+  node.hear_of(message.term)
+  if message.term < node.term { return @send(receiver, sender, :out_of_date) }
+
+  match message.body {
+    :ask_for_vote(recency) => if not node.has_voted and recency_of(node.log) <= recency {
+      node.has_voted = true
+      @send(receiver, sender, :vote)
+    }
+    :vote => @count_vote(receiver, sender)
+    :append(after, entries, commit_index) => if recency_of(node.log.first_items(after.1)) == after {
+      held = node.append(after.1, entries)
+      node.commit_index = max(node.commit_index, min(commit_index, held))
+      @send(receiver, sender, :holds(held))
+    }
+    :holds(index) => if edit node.leadership is some(leadership) {
+      is_late = index < (leadership.progress.get(sender) else 0)
+      if not is_late { leadership.progress[sender] = index }
+      leadership.coordinator.report_progress(sender, index)
+      if is_late { @taken.increment("late progress") }
+      @advance_commit(receiver)
+    }
+    :take_over => @campaign(receiver)
+    :out_of_date => {}
+  }
+}
+
+fn Cluster.campaign(edit self, candidate: Str) {
+  edit node = @nodes[candidate]
+  if node.log.is_empty() { return }
+  node.hear_of(node.term + 1)
+  node.has_voted = true
+  node.votes = Set<Id>()
+  recency = recency_of(node.log)
+  for id in names {
+    if id != candidate { @send(candidate, id, :ask_for_vote(recency)) }
+  }
+
+  @count_vote(candidate, candidate)
+}
+
+fn Cluster.count_vote(edit self, candidate: Str, voter: Str) {
+  edit node = @nodes[candidate]
+  edit votes = node.votes else return
+  votes.add(voter)
+  (configuration, configured_at) = latest(node.log) else panic("a candidate has a configuration")
+  if not configuration.has_quorum(votes) { return }
+
+  expect @led_terms.add(node.term)
+  if node.term > @committed_in { expect node.log.first_items(@committed.size) == @committed }
+
+  node.votes = none
+  node.log.push(Entry { term: node.term })
+  coordinator = Coordinator(candidate, configuration, configured_at, node.log.size, max_lag: 2)
+  node.leadership = Leadership { coordinator }
+}
+
+// Sends a follower at most `batch` of the entries that it lacks. The leader looks at the follower's
+// log to see where to start, which only saves Raft's search.
 fn Cluster.replicate(edit self, leader: Str, follower: Str, batch: Int) {
-  follower_term = @nodes[follower].term
-  @nodes[leader].hear_of(follower_term)
-  if @nodes[leader].leadership is none { return }
-  term = @nodes[leader].term
-  log = copy @nodes[leader].log
+  if follower == leader { return @advance_commit(leader) }
+  log = @nodes[leader].log
+  theirs = @nodes[follower].log
+  var shared = min(log.size, theirs.size)
+  while shared > 0 and theirs[shared - 1].term != log[shared - 1].term { shared -= 1 }
+  entries = copy log[shared..].first_items(batch)
+  @send(leader, follower, :append(recency_of(log[..shared]), entries, @nodes[leader].commit_index))
+}
 
-  edit node = @nodes[follower]
-  node.hear_of(term)
-  var shared = 0
-  while shared < log.size and node.log.get(shared)?.term == log[shared].term { shared += 1 }
-  held = min(shared + batch, log.size)
-  if held > shared {
-    node.log.truncate(shared)
-    node.log.extend(log[shared..held])
+// Returns the last entry that the node is now known to share with the sender.
+fn Node.append(edit self, after: Index, entries: [Entry]) -> Index {
+  @votes = none
+  for at, entry in entries {
+    if @log.get(after + at)?.term == entry.term { continue }
+    @log.truncate(after + at)
+    @log.push(entry)
   }
 
-  edit leadership = @nodes[leader].leadership else panic("it led a moment ago")
-  leadership.progress[follower] = held
-  leadership.progress[leader] = log.size
-  leadership.coordinator.report_progress(follower, held)
+  after + entries.size
+}
 
-  (configuration, _) = latest(log) else panic("a leader has a configuration")
+fn Cluster.advance_commit(edit self, leader: Str) {
+  edit node = @nodes[leader]
+  edit leadership = node.leadership else return
+  leadership.progress[leader] = node.log.size
+  (configuration, _) = latest(node.log) else panic("a leader has a configuration")
   index = configuration.quorum_index(leadership.progress)
-  if index <= leadership.commit_index or log[index - 1].term != term { return }
+  if index <= node.commit_index or node.log[index - 1].term != node.term { return }
+
+  node.commit_index = index
   leadership.coordinator.report_commit_index(index)
-  for at in leadership.commit_index..index {
-    if log[at].configuration is some(each) { leadership.coordinator.report_committed(each, at + 1) }
+  for at in leadership.applied..index {
+    if node.log[at].configuration is some(each) {
+      leadership.coordinator.report_committed(each, at + 1)
+    }
   }
 
-  leadership.commit_index = index
-  @record_commit(log[..index], term)
+  leadership.applied = index
+  @record_commit(copy node.log[..index], node.term)
 }
 
 fn Cluster.record_commit(edit self, entries: [Entry], term: Int) {
@@ -112,34 +197,40 @@ fn Cluster.record_commit(edit self, entries: [Entry], term: Int) {
   @committed_in = max(@committed_in, term)
 }
 
-// Takes the leader's next step, and returns whether it says that it's done. Only the reachable
-// members hear of a handoff.
-fn Cluster.steer(edit self, leader: Str, goal: Goal, reachable: [Id]) -> Bool {
+// Takes the leader's next step, and returns whether it says that it's done.
+fn Cluster.steer(edit self, leader: Str, goal: Goal) -> Bool {
   edit node = @nodes[leader]
   edit leadership = node.leadership else return false
   (current, configured_at) = latest(node.log) else panic("a leader has a configuration")
 
-  match leadership.coordinator.next_step(goal) {
+  step = leadership.coordinator.next_step(goal)
+  if step is not :wait(_) { expect not leadership.is_handing_over }
+  match step {
     :propose(next) => {
-      expect configured_at <= leadership.commit_index
+      expect configured_at <= node.commit_index
       expect next.is_voter(leader)
       node.log.push(Entry { term: node.term, configuration: next })
       @taken.increment(kind_of_change(current, next))
     }
     :hand_over(successor) => {
+      leadership.is_handing_over = true
       @taken.increment("handoff")
-      if reachable.has(successor) {
-        @replicate(leader, successor, 1000)
-        @campaign(successor, reachable)
-      }
-
-      if edit @nodes[leader].leadership is some(still) { still.coordinator.report_handoff_failed() }
+      @replicate(leader, successor, 1000)
+      @send(leader, successor, :take_over)
     }
     :wait(reason) => expect reason is not :unexpected_change(_)
     :done => return true
   }
 
   false
+}
+
+fn Cluster.give_up_handoff(edit self, leader: Str) {
+  edit leadership = @nodes[leader].leadership else return
+  if not leadership.is_handing_over { return }
+  leadership.is_handing_over = false
+  leadership.coordinator.report_handoff_failed()
+  @taken.increment("failed handoff")
 }
 
 fn kind_of_change(current: Configuration, next: Configuration) -> Text {
@@ -160,49 +251,88 @@ fn random_goal(edit rng: random.Rng) -> Goal {
   Goal(pool[..voter_count], pool[voter_count..voter_count + rng.below(2)])
 }
 
+// Moves each message on, with faults. None passes between the members that are cut off and the
+// rest.
+fn Cluster.carry_messages(edit self, edit rng: random.Rng, cut_off: [Id]) {
+  for message in replace(edit @delayed, []) {
+    if rng.below(15) == 0 { @in_flight.push(message) } else { @delayed.push(message) }
+  }
+
+  for message in replace(edit @in_flight, []) {
+    if cut_off.has(message.sender) != cut_off.has(message.receiver) { continue }
+    match rng.below(20) {
+      0 => {}
+      1 | 2 => @delayed.push(message)
+      3 => {
+        @deliver(message)
+        @delayed.push(message)
+      }
+      else => @deliver(message)
+    }
+  }
+}
+
+fn Cluster.deliver_all(edit self) {
+  @in_flight.append(replace(edit @delayed, []))
+  while not @in_flight.is_empty() {
+    for message in replace(edit @in_flight, []) { @deliver(message) }
+  }
+}
+
 // Any leader may act, including one that has been replaced and doesn't know it.
 fn Cluster.suffer(edit self, edit rng: random.Rng) {
   // With few goals, they often go back to the old voters during the joint stage.
   goals = [Goal(["a", "b", "c"]), random_goal(edit rng), random_goal(edit rng)]
+  var cut_off = List<Id>()
   for _ in 0..400 {
-    anyone = names[rng.below(names.size)]
-    most = names.filter(_ => rng.below(5) > 0)
+    if rng.below(15) == 0 { cut_off = names.filter(_ => rng.below(5) == 0) }
+    @carry_messages(edit rng, cut_off)
+
     leaders = @leaders()
-    if leaders.is_empty() or rng.below(20) == 0 {
-      @campaign(anyone, names.filter(_ => rng.below(3) > 0))
+    if rng.below(if leaders.is_empty() { 2 } else { 40 }) == 0 {
+      @campaign(names[rng.below(names.size)])
       continue
     }
 
-    leader = leaders[rng.below(leaders.size)]
+    leader = rng.choice(leaders) else continue
     edit node = @nodes[leader]
     match rng.below(60) {
       0 => node.leadership = none
       1..=4 => node.log.push(Entry { term: node.term })
-      5..=12 => @report_health(leader, most)
-      13..=25 => _ = @steer(leader, goals[rng.below(goals.size)], most)
-      else => @replicate(leader, anyone, 1 + rng.below(8))
+      5..=12 => @report_health(leader, names.filter(_ => rng.below(5) > 0))
+      13..=17 => @give_up_handoff(leader)
+      18..=39 => _ = @steer(leader, goals[rng.below(goals.size)])
+      else => for id in names {
+        if rng.below(4) > 0 { @replicate(leader, id, 1 + rng.below(8)) }
+      }
     }
   }
 }
 
 // With every fault over, the group has to reach its goal in a few rounds.
 fn Cluster.recover(edit self, goal: Goal) {
+  @deliver_all()
   term = names.map(id => @nodes[id].term).max() else panic("there are nodes")
   for _, edit node in @nodes { node.hear_of(term + 1) }
   for id in names {
-    if @leaders().is_empty() { @campaign(id, names) }
+    if @leaders().is_empty() { @campaign(id) }
+    @deliver_all()
   }
 
   // That's three changes, two handoffs and a round to see that it's done.
   for _ in 0..6 {
     [leader] = @leaders() else panic("there should be one leader")
     @report_health(leader, names)
-    for id in names { @replicate(leader, id, 1000) }
-    if @steer(leader, goal, names) {
+    (configuration, _) = latest(@nodes[leader].log) else panic("a leader has a configuration")
+    for id in configuration.members() { @replicate(leader, id, 1000) }
+    @deliver_all()
+    if @steer(leader, goal) {
       expect latest(@committed)?.0 == Configuration(goal.voters.keys(), goal.learners.keys())
       expect goal.voters.has(leader)
       return
     }
+
+    @deliver_all()
   }
 
   panic("the group didn't reach its goal")
@@ -228,4 +358,5 @@ test "the runs take every kind of step, many times" {
   }
 
   for kind in ["learners", "enter", "leave", "undo", "handoff"] { expect taken[kind] >= 20 }
+  for fault in ["late progress", "failed handoff"] { expect taken[fault] >= 20 }
 }
