@@ -1,5 +1,6 @@
 // Runs the package inside a small Raft, through elections, partitions, crashes, wrong health
-// reports and changes of mind. A message may be lost, repeated, or delayed past later ones.
+// reports and changes of mind. A message may be lost, repeated, or delayed past later ones. The
+// log may refuse a proposal, and a commit may be reported late or more than once.
 
 import membership { Configuration, Coordinator, Goal, Id, Index }
 import random
@@ -24,6 +25,7 @@ data Message { sender: Id, receiver: Id, term: Int, body: Body }
 
 type Leadership {
   coordinator: Coordinator,
+  term_start: Index,
   progress: Map<Id, Index> = Map(),
   // The coordinator has been told of the configurations up to this entry.
   applied: Index = 0,
@@ -134,7 +136,7 @@ fn Cluster.count_vote(edit self, candidate: Str, voter: Str) {
   edit node = @nodes[candidate]
   edit votes = node.votes else return
   votes.add(voter)
-  (configuration, configured_at) = latest(node.log) else panic("a candidate has a configuration")
+  (configuration, _) = latest(node.log) else panic("a candidate has a configuration")
   if not configuration.has_quorum(votes) { return }
 
   expect @led_terms.add(node.term)
@@ -142,8 +144,24 @@ fn Cluster.count_vote(edit self, candidate: Str, voter: Str) {
 
   node.votes = none
   node.log.push(Entry { term: node.term })
-  coordinator = Coordinator(candidate, configuration, configured_at, node.log.size, max_lag: 2)
-  node.leadership = Leadership { coordinator }
+  term_start = node.log.size
+  coordinator = coordinator_for(candidate, node.log, term_start)
+  node.leadership = Leadership { coordinator, term_start }
+}
+
+fn coordinator_for(leader: Str, log: [Entry], term_start: Index) -> Coordinator {
+  (configuration, configured_at) = latest(log) else panic("a leader has a configuration")
+  Coordinator(leader, configuration, configured_at, term_start, max_lag: 2)
+}
+
+// Makes a new coordinator from the log during a term, perhaps with a change still uncommitted.
+fn Cluster.replace_coordinator(edit self, leader: Str) {
+  edit node = @nodes[leader]
+  edit leadership = node.leadership else return
+  leadership.coordinator = coordinator_for(leader, node.log, leadership.term_start)
+  leadership.applied = 0
+  leadership.is_handing_over = false
+  @taken.increment("new coordinator")
 }
 
 // Sends a follower at most `batch` of the entries that it lacks. The leader looks at the follower's
@@ -179,15 +197,32 @@ fn Cluster.advance_commit(edit self, leader: Str) {
   if index <= node.commit_index or node.log[index - 1].term != node.term { return }
 
   node.commit_index = index
-  leadership.coordinator.report_commit_index(index)
+  @record_commit(copy node.log[..index], node.term)
+}
+
+// Tells the coordinator of the configurations in at most `batch` more of the committed entries.
+fn Node.apply(edit self, batch: Int) {
+  edit leadership = @leadership else return
+  index = min(leadership.applied + batch, @commit_index)
   for at in leadership.applied..index {
-    if node.log[at].configuration is some(each) {
+    if @log[at].configuration is some(each) {
       leadership.coordinator.report_committed(each, at + 1)
     }
   }
 
   leadership.applied = index
-  @record_commit(copy node.log[..index], node.term)
+}
+
+fn Node.report_commit_index(edit self) {
+  edit leadership = @leadership else return
+  leadership.coordinator.report_commit_index(@commit_index)
+}
+
+// Reports every committed configuration again.
+fn Node.replay(edit self) {
+  edit leadership = @leadership else return
+  leadership.applied = 0
+  @apply(@commit_index)
 }
 
 fn Cluster.record_commit(edit self, entries: [Entry], term: Int) {
@@ -198,7 +233,7 @@ fn Cluster.record_commit(edit self, entries: [Entry], term: Int) {
 }
 
 // Takes the leader's next step, and returns whether it says that it's done.
-fn Cluster.steer(edit self, leader: Str, goal: Goal) -> Bool {
+fn Cluster.steer(edit self, leader: Str, goal: Goal, log_refuses: Bool = false) -> Bool {
   edit node = @nodes[leader]
   edit leadership = node.leadership else return false
   (current, configured_at) = latest(node.log) else panic("a leader has a configuration")
@@ -209,8 +244,13 @@ fn Cluster.steer(edit self, leader: Str, goal: Goal) -> Bool {
     :propose(next) => {
       expect configured_at <= node.commit_index
       expect next.is_voter(leader)
-      node.log.push(Entry { term: node.term, configuration: next })
-      @taken.increment(kind_of_change(current, next))
+      if log_refuses {
+        leadership.coordinator.report_not_appended()
+        @taken.increment("refusal")
+      } else {
+        node.log.push(Entry { term: node.term, configuration: next })
+        @taken.increment(kind_of_change(current, next))
+      }
     }
     :hand_over(successor) => {
       leadership.is_handing_over = true
@@ -284,7 +324,7 @@ fn Cluster.suffer(edit self, edit rng: random.Rng) {
   // With few goals, they often go back to the old voters during the joint stage.
   goals = [Goal(["a", "b", "c"]), random_goal(edit rng), random_goal(edit rng)]
   var cut_off = List<Id>()
-  for _ in 0..400 {
+  for _ in 0..600 {
     if rng.below(15) == 0 { cut_off = names.filter(_ => rng.below(5) == 0) }
     @carry_messages(edit rng, cut_off)
 
@@ -296,12 +336,16 @@ fn Cluster.suffer(edit self, edit rng: random.Rng) {
 
     leader = rng.choice(leaders) else continue
     edit node = @nodes[leader]
-    match rng.below(60) {
+    match rng.below(80) {
       0 => node.leadership = none
       1..=4 => node.log.push(Entry { term: node.term })
       5..=12 => @report_health(leader, names.filter(_ => rng.below(5) > 0))
       13..=17 => @give_up_handoff(leader)
-      18..=39 => _ = @steer(leader, goals[rng.below(goals.size)])
+      18 => @replace_coordinator(leader)
+      19..=22 => node.replay()
+      23..=30 => node.report_commit_index()
+      31..=38 => node.apply(1 + rng.below(30))
+      39..=59 => _ = @steer(leader, goals[rng.below(goals.size)], log_refuses: rng.below(5) == 0)
       else => for id in names {
         if rng.below(4) > 0 { @replicate(leader, id, 1 + rng.below(8)) }
       }
@@ -326,7 +370,11 @@ fn Cluster.recover(edit self, goal: Goal) {
     (configuration, _) = latest(@nodes[leader].log) else panic("a leader has a configuration")
     for id in configuration.members() { @replicate(leader, id, 1000) }
     @deliver_all()
-    if @steer(leader, goal) {
+    @nodes[leader].report_commit_index()
+    @nodes[leader].apply(1000)
+
+    // The log refuses a proposal once, which mustn't cost a round.
+    if @steer(leader, goal, log_refuses: true) or @steer(leader, goal) {
       expect latest(@committed)?.0 == Configuration(goal.voters.keys(), goal.learners.keys())
       expect goal.voters.has(leader)
       return
@@ -358,5 +406,7 @@ test "the runs take every kind of step, many times" {
   }
 
   for kind in ["learners", "enter", "leave", "undo", "handoff"] { expect taken[kind] >= 20 }
-  for fault in ["late progress", "failed handoff"] { expect taken[fault] >= 20 }
+  for fault in ["late progress", "failed handoff", "refusal", "new coordinator"] {
+    expect taken[fault] >= 20
+  }
 }
