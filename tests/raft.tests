@@ -230,6 +230,32 @@ fn Cluster.record_commit(edit self, entries: [Entry], term: Int) {
   expect entries[..shared] == @committed[..shared]
   @committed.extend(entries[shared..])
   @committed_in = max(@committed_in, term)
+  for id in @electable() {
+    expect @nodes[id].log.get(@committed.size - 1) == @committed.last()
+  }
+}
+
+// The members that would win an election now if every message arrived. Checking them all finds a
+// split without waiting for the one election that would show it.
+fn Cluster.electable(self) -> List<Id> {
+  names.filter(candidate => {
+    log = @nodes[candidate].log
+    (configuration, _) = latest(log) else return false
+    votes = names.filter(id => recency_of(@nodes[id].log) <= recency_of(log))
+    configuration.has_quorum(Set.of(votes))
+  })
+}
+
+// Once a leader is done, members get shut down. So no change that an earlier leader left behind may
+// still be able to take effect.
+fn Cluster.expect_done(self, leader: Str, goal: Goal) {
+  node = @nodes[leader]
+  wanted = Configuration(goal.voters.keys(), goal.learners.keys())
+  expect latest(node.log[..node.commit_index])?.0 == wanted
+  for id in @electable() {
+    log = @nodes[id].log
+    if recency_of(log).0 <= node.term { expect latest(log)?.0 == wanted }
+  }
 }
 
 // Takes the leader's next step, and returns whether it says that it's done.
@@ -239,7 +265,11 @@ fn Cluster.steer(edit self, leader: Str, goal: Goal, log_refuses: Bool = false) 
   (current, configured_at) = latest(node.log) else panic("a leader has a configuration")
 
   step = leadership.coordinator.next_step(goal)
-  if step is not :wait(_) { expect not leadership.is_handing_over }
+  if step is not :wait(_) {
+    expect not leadership.is_handing_over
+    expect leadership.term_start <= node.commit_index
+  }
+
   match step {
     :propose(next) => {
       expect configured_at <= node.commit_index
@@ -251,6 +281,10 @@ fn Cluster.steer(edit self, leader: Str, goal: Goal, log_refuses: Bool = false) 
         node.log.push(Entry { term: node.term, configuration: next })
         @taken.increment(kind_of_change(current, next))
       }
+
+      for id in next.voters {
+        if not current.is_voter(id) { expect @nodes[id].log.size >= configured_at }
+      }
     }
     :hand_over(successor) => {
       leadership.is_handing_over = true
@@ -259,7 +293,10 @@ fn Cluster.steer(edit self, leader: Str, goal: Goal, log_refuses: Bool = false) 
       @send(leader, successor, :take_over)
     }
     :wait(reason) => expect reason is not :unexpected_change(_)
-    :done => return true
+    :done => {
+      @expect_done(leader, goal)
+      return true
+    }
   }
 
   false
@@ -323,9 +360,10 @@ fn Cluster.deliver_all(edit self) {
 fn Cluster.suffer(edit self, edit rng: random.Rng) {
   // With few goals, they often go back to the old voters during the joint stage.
   goals = [Goal(["a", "b", "c"]), random_goal(edit rng), random_goal(edit rng)]
-  var cut_off = List<Id>()
+  var goal = 0, cut_off = List<Id>()
   for _ in 0..600 {
     if rng.below(15) == 0 { cut_off = names.filter(_ => rng.below(5) == 0) }
+    if rng.below(12) == 0 { goal = rng.below(goals.size) }
     @carry_messages(edit rng, cut_off)
 
     leaders = @leaders()
@@ -345,7 +383,7 @@ fn Cluster.suffer(edit self, edit rng: random.Rng) {
       19..=22 => node.replay()
       23..=30 => node.report_commit_index()
       31..=38 => node.apply(1 + rng.below(30))
-      39..=59 => _ = @steer(leader, goals[rng.below(goals.size)], log_refuses: rng.below(5) == 0)
+      39..=59 => _ = @steer(leader, goals[goal], log_refuses: rng.below(5) == 0)
       else => for id in names {
         if rng.below(4) > 0 { @replicate(leader, id, 1 + rng.below(8)) }
       }
@@ -366,12 +404,8 @@ fn Cluster.recover(edit self, goal: Goal) {
   // That's three changes, two handoffs and a round to see that it's done.
   for _ in 0..6 {
     [leader] = @leaders() else panic("there should be one leader")
-    @report_health(leader, names)
     (configuration, _) = latest(@nodes[leader].log) else panic("a leader has a configuration")
-    for id in configuration.members() { @replicate(leader, id, 1000) }
-    @deliver_all()
-    @nodes[leader].report_commit_index()
-    @nodes[leader].apply(1000)
+    @work_with(leader, configuration.members().keys())
 
     // The log refuses a proposal once, which mustn't cost a round.
     if @steer(leader, goal, log_refuses: true) or @steer(leader, goal) {
@@ -391,6 +425,69 @@ fn run(seed: u64) -> Cluster {
   cluster.suffer(edit rng)
   cluster.recover(random_goal(edit rng))
   cluster
+}
+
+// The leader hears that all are healthy, brings only these members up to date, and reports what has
+// committed.
+fn Cluster.work_with(edit self, leader: Str, followers: [Id]) {
+  @report_health(leader, names)
+  for id in followers { @replicate(leader, id, 1000) }
+  @deliver_all()
+  @nodes[leader].report_commit_index()
+  @nodes[leader].apply(1000)
+}
+
+fn Cluster.elect(edit self, candidate: Str, voters: [Id]) {
+  @campaign(candidate)
+  @in_flight.retain(message => voters.has(message.receiver))
+  @deliver_all()
+  expect @leaders().has(candidate)
+}
+
+// Leaving the joint stage and undoing it have no quorum in common, so this is where a group would
+// split if a new leader acted before it had committed an entry of its own.
+test "a new leader doesn't undo a joint stage that the last one may have left" {
+  var cluster = Cluster()
+  onward = Goal(["d", "e", "f"])
+  back = Goal(["a", "b", "c"])
+  cluster.elect("a", names)
+  for _ in 0..3 {
+    cluster.work_with("a", names)
+    _ = cluster.steer("a", onward)
+  }
+
+  // d takes over and leaves the joint stage, and nobody hears that it has.
+  cluster.deliver_all()
+  cluster.work_with("d", names)
+  _ = cluster.steer("d", onward)
+  expect latest(cluster.nodes["d"].log)?.0 == Configuration(["d", "e", "f"])
+
+  // a is elected again, and then only reaches the old voters, while d could still win e's and f's.
+  cluster.elect("a", ["b", "e", "f"])
+  for _ in 0..2 {
+    cluster.work_with("a", ["b", "c"])
+    _ = cluster.steer("a", back)
+  }
+
+  expect cluster.electable().has("d")
+  expect latest(cluster.nodes["a"].log) is some((configuration, _)) and configuration.is_joint()
+  cluster.recover(each(onward, back))
+}
+
+test "a new leader isn't done while the last one's change could still take effect" {
+  var cluster = Cluster()
+  cluster.elect("a", names)
+  cluster.work_with("a", names)
+  cluster.work_with("a", names)
+  _ = cluster.steer("a", Goal(["a", "b", "d"]))
+
+  // b knows that its configuration has committed, and hasn't heard of a's proposal.
+  cluster.elect("b", ["c"])
+  cluster.work_with("b", [])
+  expect cluster.electable().has("a")
+  expect not cluster.steer("b", Goal(["a", "b", "c"]))
+  cluster.work_with("b", ["c"])
+  expect cluster.steer("b", Goal(["a", "b", "c"]))
 }
 
 test "no term has two leaders, no commit is lost, and the goal is reached" (seed: u64) {
