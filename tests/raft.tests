@@ -462,8 +462,10 @@ test "a new leader doesn't undo a joint stage that the last one may have left" {
   _ = cluster.steer("d", onward)
   expect latest(cluster.nodes["d"].log)?.0 == Configuration(["d", "e", "f"])
 
-  // a is elected again, and then only reaches the old voters, while d could still win e's and f's.
+  // a is elected again, and hears that e and f have the joint entry. Its own entries only reach the
+  // old voters, so d could still win e's and f's votes.
   cluster.elect("a", ["b", "e", "f"])
+  for id in ["e", "f"] { cluster.replicate("a", id, batch: 0) }
   for _ in 0..2 {
     cluster.work_with("a", ["b", "c"])
     _ = cluster.steer("a", back)
