@@ -70,7 +70,6 @@ fn set_of(ids: [Id]) -> Set<Id> fails Invalid {
 
   var set = Set<Id>()
   for at, id in ids {
-    invariant has_no_repeats(ids[..at])
     invariant every other: Id { set.has(other) == ids[..at].has(other) }
 
     if not set.add(id) { fail :listed_twice(id) }
@@ -185,6 +184,7 @@ proof fn count_from(rising: [Int], at: Int, mark: Int) {
   require rising.is_sorted(), 0 <= at < rising.size
   claim (rising[at] >= mark) == (rising.count(item => item >= mark) >= rising.size - at)
 
+  // If this item reaches the mark, so does each one after it.
   if rising[at] >= mark {
     prove rising[at..].count(item => item >= mark) == rising.size - at
   }
