@@ -83,21 +83,38 @@ Steps, reasons and configurations print as text. A `Configuration` and a `Goal` 
 
 ## What's proved
 
-These hold for any group, given what you've reported:
+These hold for one coordinator of any group, given what you've reported. A member is *ready* if it's healthy and caught up.
 
-- Any quorum of the configuration before a proposal shares a member with any quorum of the proposed one.
-- After a proposal there's no further step until you report it committed or not appended. A new coordinator takes no step until its first entry and the configuration that it was given have committed.
+**Quorums**
+- Any quorum of the configuration before a proposal shares a member with any quorum of the proposed one. The voters only change through the joint stage.
 - `has_quorum` and `quorum_index` count exactly a majority of the voters, and in the joint stage a majority of each set.
-- A proposal is only made if the healthy members are a quorum both before it and after it.
-- Whoever gains a vote is a learner that's healthy and caught up.
-- A leader never proposes to lose its vote. It only hands over while a quorum is healthy, to a healthy, caught-up voter that the next configuration keeps.
-- `:done` is returned exactly when the goal is committed, no step is under way, and the leader is a voter that has committed an entry of its own. No goal is more than three configurations away, and if every member is healthy and caught up, the coordinator only waits for a commit, a handoff or a replacement after `:unexpected_change`.
-- `next_step` never panics.
+- A proposal is only made if the ready members are a quorum both before it and after it, and a handoff only if they're a quorum now.
+- Whoever gains a vote is a learner that's ready.
+
+**One step at a time**
+- After a proposal there's no further step until you report it not appended, or committed at a later entry than the configuration that it replaces. Replaying old entries doesn't end it.
+- After a handoff there's no further step until you report it failed.
+- A new coordinator takes no step until its first entry and the configuration that it was given have committed.
+- If you report a committed configuration that's neither the pending proposal, the current entry nor an earlier one, the coordinator answers `:unexpected_change` for good, even during a handoff.
+
+**Handoffs**
+- A leader never proposes to lose its vote. It only hands over if it has no vote, or would lose it in the next configuration.
+- The successor is a ready voter that the next configuration keeps, and the first of those in the order that NOTES.md gives.
+
+**Progress**
+- A step is taken whenever the rules above allow it. So a minority of the old voters, or a learner that isn't due a vote, holds nothing up by being down or behind.
+- No goal is more than three configurations away. Each of them includes everyone that the goal names, and no other learner. `members()` is exactly the voters of both sets and the learners.
+- `:done` is returned exactly when the goal is committed, no step is under way, the coordinator hasn't stopped, and the leader is a voter that has committed an entry of its own.
+- A reason for waiting is true. One about members names at least one, and only those that are at fault and have a vote or are due one.
+
+`next_step` never panics. `Configuration` and `Goal` accept exactly the lists that have a voter, repeat no name, and have no learner that votes.
+
+**Where the proofs stop.** They don't cover your log or its elections, or what passes from one leader to the next. Nothing can check that your reports are true. In particular, a proposal is recognized by its members and a later index, so the coordinator can't tell it from an equal configuration that something else appended.
 
 ## What's only tested
 
-- That a whole group stays safe across leaders, and reaches its goal once the faults end. tests/raft.tests runs the package in a small Raft, with partitions, crashes, wrong health reports and changing goals. Its messages can be lost, but aren't delayed.
-- Which successor is chosen, that a change goes on with a minority down, and which reason is given.
-- Refusing bad lists of names, and the text, JSON and bytes forms.
+- That a whole group stays safe across leaders, and reaches its goal once the faults end. tests/raft.tests runs the package in a small Raft of six machines. It has partitions, leaders that crash, wrong health reports, changing goals, refused proposals, commits that are reported late or twice, and messages that are lost, repeated or delayed. No machine in it loses its disk.
+- Which reason is given when several are true, and that it names every learner or lagging member that the step is waiting for.
+- Which error a bad list of names gets, and the text, JSON and bytes forms.
 
-Nothing can check that your reports are true. That indexes aren't negative, and that `term_start` is at least 1, is checked at run time, by a panic.
+That indexes aren't negative, and that `term_start` is at least 1, is checked at run time, by a panic.
