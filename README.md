@@ -102,7 +102,7 @@ These hold for one coordinator of any group, given what you've reported. A membe
 - The successor is a ready voter that the next configuration keeps, and the first of those in the order that NOTES.md gives.
 
 **Progress**
-- A step is taken whenever the rules above allow it. So a minority of the old voters, or a learner that isn't due a vote, holds nothing up by being down or behind.
+- A step is taken whenever the rules above allow it. So a voter that's down or behind only holds it up if a quorum needs that voter, and a learner only if it's due a vote.
 - No goal is more than three configurations away. Each of them includes everyone that the goal names, and no other learner. `members()` is exactly the voters of both sets and the learners.
 - `:done` is returned exactly when the goal is committed, no step is under way, the coordinator hasn't stopped, and the leader is a voter that has committed an entry of its own.
 - A reason for waiting is true. One about members names at least one, and only those that are at fault and have a vote or are due one.
@@ -114,7 +114,7 @@ These hold for one coordinator of any group, given what you've reported. A membe
 ## What's only tested
 
 - That a whole group stays safe across leaders, and reaches its goal once the faults end. tests/raft.tests runs the package in a small Raft of six machines. It has partitions, leaders that crash, wrong health reports, changing goals, refused proposals, commits that are reported late or twice, and messages that are lost, repeated or delayed. No machine in it loses its disk.
-- Which reason is given when several are true, and that it names every learner or lagging member that the step is waiting for.
+- Which reason is given when several are true, and that mending the members that the reasons name clears the way.
 - Which error a bad list of names gets, and the text, JSON and bytes forms.
 
 That indexes aren't negative, and that `term_start` is at least 1, is checked at run time, by a panic.
