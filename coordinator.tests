@@ -119,6 +119,17 @@ test "the change pauses while a majority is down, and then goes on" {
   expect coordinator.next_step(without_c()) is :propose(_)
 }
 
+test "a group that's at its goal is only done while its leader has a quorum" {
+  goal = Goal(["a", "b", "c"])
+  var coordinator = leading(trio(), "b")
+  coordinator.report_health("b", false)
+  expect coordinator.says(goal) == "no healthy majority of a, b, c (not healthy: b, c)"
+  coordinator.report_health("c", true)
+  expect coordinator.says(goal) == "waiting for c to catch up"
+  coordinator.report_progress("c", 10)
+  expect coordinator.says(goal) == "done"
+}
+
 test "a read replica that's down or behind holds up no step" {
   goal = Goal(["a", "b", "d"], ["r"])
   var coordinator = leading(Configuration(["a", "b", "c"], ["r"]), "b")

@@ -492,6 +492,26 @@ test "a new leader isn't done while the last one's change could still take effec
   expect cluster.steer("b", Goal(["a", "b", "c"]))
 }
 
+test "a leader that has been cut off doesn't say to shut down the group's new voters" {
+  var cluster = Cluster()
+  before = Goal(["a", "b", "c"])
+  cluster.elect("a", names)
+  cluster.work_with("a", ["b", "c"])
+  expect cluster.steer("a", before)
+
+  // The others carry on without a, which hears of neither the election nor the new goal.
+  cluster.elect("b", ["c"])
+  for _ in 0..4 {
+    cluster.work_with("b", ["c", "d", "e"])
+    _ = cluster.steer("b", Goal(["b", "d", "e"]))
+  }
+
+  expect latest(cluster.committed)?.0 == Configuration(["b", "d", "e"])
+  expect cluster.leaders() == ["a", "b"]
+  cluster.report_health("a", ["a"])
+  expect not cluster.steer("a", before)
+}
+
 test "no term has two leaders, no commit is lost, and the goal is reached" (seed: u64) {
   set_time_limit(120s)
   _ = run(seed)
