@@ -239,10 +239,11 @@ pub fn Coordinator.next_step(edit self, goal: Goal) -> Step {
 
   claim if result is :propose(next) { @configuration.next_toward(goal) == next }
 
-  // The healthy members could commit a proposal, under the old configuration and under the new.
-  claim if result is :propose(next) {
-    @configuration.has_quorum(@healthy) and next.has_quorum(@healthy)
-  }
+  // A leader without a healthy quorum may have been replaced, so it only ever says to wait.
+  claim if result is not :wait(_) { @configuration.has_quorum(@healthy) }
+
+  // The healthy members could commit a proposal.
+  claim if result is :propose(next) { next.has_quorum(@healthy) }
 
   // Nobody gets a vote without having caught up as a learner.
   claim if result is :propose(next) {
@@ -258,12 +259,11 @@ pub fn Coordinator.next_step(edit self, goal: Goal) -> Step {
     shares_a_set(@configuration, next) and next.is_voter(@leader)
   }
 
-  // A successor could be elected, and keeps its vote in the next configuration.
+  // A successor is fit to lead, and keeps its vote in the next configuration.
   claim if result is :hand_over(id) {
     id != @leader
       and @healthy.has(id)
       and @is_caught_up(id)
-      and @configuration.has_quorum(@healthy)
       and @configuration.is_voter(id)
       and if @configuration.next_toward(goal) is some(next) { next.is_voter(id) }
   }
