@@ -15,7 +15,7 @@
 7. A group whose members are healthy and caught up isn't kept waiting, and ends with exactly the members that I asked for.
 
 ## Other rules
-- A step, including a handoff, needs a quorum that's caught up as well as healthy.
+- A step, including a handoff and `:done`, needs a quorum that's caught up as well as healthy.
 - A learner that isn't due a vote, such as a read replica, never holds up a step.
 - The joint stage waits for every newcomer, even if there's a quorum without it. To go on without one, change the goal.
 - A learner that the goal leaves out is dropped in the next change.

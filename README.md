@@ -28,7 +28,7 @@ fn main() {
     :propose(next) => Console.print("append to the log: {next}")
     :hand_over(id) => Console.print("transfer leadership to {id}")
     :wait(reason) => Console.print("{reason}")
-    :done => Console.print("c can be shut down")
+    :done => Console.print("confirm that a still leads, and shut c down")
   }
 }
 ```
@@ -59,7 +59,7 @@ A member is *caught up* if it has the current configuration's entry and an entry
 | `:propose(configuration)` | Append it to the log. |
 | `:hand_over(id)` | Stop taking writes, send that member the rest of the log, and tell it to start an election. |
 | `:wait(reason)` | Nothing yet. |
-| `:done` | The goal is committed, and the members that it leaves out can be shut down. |
+| `:done` | The goal is committed. Confirm that you're still the leader, as you would for a read, and then shut down the members that it leaves out. A leader that has just been replaced can't tell from its health reports. |
 
 | Reason | What it means |
 |-|-|
@@ -104,7 +104,7 @@ These hold for one coordinator of any group, given what you've reported. A membe
 **Progress**
 - A step is taken whenever the rules above allow it. So a voter that's down or behind only holds it up if a quorum needs that voter, and a learner only if it's due a vote.
 - No goal is more than three configurations away. Each of them includes everyone that the goal names, and no other learner. `members()` is exactly the voters of both sets and the learners.
-- `:done` is returned exactly when the goal is committed, no step is under way, the coordinator hasn't stopped, and the leader is a voter that has committed an entry of its own.
+- `:done` is returned exactly when the goal is committed, no step is under way, the coordinator hasn't stopped, the leader is a voter that has committed an entry of its own, and the ready members are a quorum.
 - A reason for waiting is true. One about members names at least one, and only those that are at fault and have a vote or are due one.
 
 `next_step` never panics. `Configuration` and `Goal` accept exactly the lists that have a voter, repeat no name, and have no learner that votes.

@@ -14,7 +14,8 @@ pub type Step =
   | hand_over(Id)
   // Do nothing, and ask again after the next report.
   | wait(Reason)
-  // The goal is committed. Members that it leaves out can be shut down.
+  // The goal is committed. Members that it leaves out can be shut down, once the log has confirmed
+  // that this is still the leader.
   | done
 
 pub Step is Shown {
@@ -269,7 +270,10 @@ pub fn Coordinator.next_step(edit self, goal: Goal) -> Step {
   }
 
   claim (result is :done)
-    == ((old self).is_settled() and is_at(@configuration, goal) and goal.voters.has(@leader))
+    == ((old self).is_settled()
+      and is_at(@configuration, goal)
+      and goal.voters.has(@leader)
+      and @configuration.has_quorum((old self).ready()))
 
   step = @plan(goal)
   match step {
@@ -321,19 +325,20 @@ fn Coordinator.plan(self, goal: Goal) -> Step {
   }
 
   lasting = @configuration.lasting_voters(goal)
-  if not lasting.has(@leader) {
-    if obstacle(@configuration, @configuration, @healthy, ready) is some(reason) {
-      return :wait(reason)
-    }
-
-    return :hand_over(@successor(lasting.intersection(ready), goal))
+  if lasting.has(@leader) and @configuration.next_toward(goal) is some(next) {
+    proof more_is_a_quorum(next, ready, @healthy)
+    prove if @voters_are_ready(goal) { next.has_quorum(ready) } by { all_are_a_quorum(next, ready) }
+    if obstacle(@configuration, next, @healthy, ready) is some(reason) { return :wait(reason) }
+    return :propose(next)
   }
 
-  next = @configuration.next_toward(goal) else return :done
-  proof more_is_a_quorum(next, ready, @healthy)
-  prove if @voters_are_ready(goal) { next.has_quorum(ready) } by { all_are_a_quorum(next, ready) }
-  if obstacle(@configuration, next, @healthy, ready) is some(reason) { return :wait(reason) }
-  :propose(next)
+  // Even `:done` needs a quorum, since members get shut down on this leader's word.
+  if obstacle(@configuration, @configuration, @healthy, ready) is some(reason) {
+    return :wait(reason)
+  }
+
+  if lasting.has(@leader) { return :done }
+  :hand_over(@successor(lasting.intersection(ready), goal))
 }
 
 // The best of these to lead next. Failed handoffs count first, so that one member that looks fit
