@@ -95,6 +95,15 @@ test "a change that was undone and is proposed again isn't ended by its first en
   expect coordinator.says(without_c()) == "propose voters a, b, c -> a, b, d"
 }
 
+test "an entry that had committed before a proposal was made isn't mistaken for it" {
+  index = each(7, 10, 11)
+  var coordinator = leading(trio(), "b c d")
+  coordinator.replicate("b c d", 11)
+  expect coordinator.next_step(without_c()) == :propose(trio_and_learner())
+  coordinator.report_committed(trio_and_learner(), index)
+  expect coordinator.next_step(without_c()) == :wait(:unexpected_change(index))
+}
+
 test "a configuration that the coordinator didn't propose stops it for good" {
   index = each(5, 7, 11)
   var coordinator = leading(trio(), "b c")
