@@ -40,7 +40,7 @@ pub unique type Coordinator {
   internal readonly configured_at: Index,
   term_start: Index,
   max_lag: Size,
-  commit_index: Index,
+  internal readonly commit_index: Index,
   healthy: Set<Id>,
   progress: Map<Id, Index>,
   failed_handoffs: Map<Id, Int>,

@@ -40,17 +40,18 @@ fn gets_a_step(edit coordinator: Coordinator, call: Call) -> Bool {
 }
 
 // Whatever else happens after a proposal, there's no further step until it's reported refused, or
-// committed at a later entry than the configuration that it replaces.
+// committed at an entry that hadn't committed when it was made.
 pub fn can_overtake_a_change(edit coordinator: Coordinator, goal: Goal, calls: [Call]) -> Bool {
   claim not result
 
   replaced_at = coordinator.configured_at
+  committed_before = coordinator.commit_index
   :propose(proposal) = coordinator.next_step(goal) else return false
   for call in calls {
     invariant coordinator.is_held_by(proposal) and coordinator.configured_at == replaced_at
 
     if call is :not_appended { return false }
-    if call is :committed(committed, index) and committed == proposal and index > replaced_at {
+    if call is :committed(committed, index) and committed == proposal and index > committed_before {
       return false
     }
 
