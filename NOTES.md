@@ -22,7 +22,7 @@
 - If the goal changes during the joint stage to anything but the old voters, that stage is finished first.
 - The successor is the fit member with the fewest failed handoffs, then one that the goal keeps as a voter, then the one with the longest log, then the first by name.
 - A handoff lasts until it's reported failed, even if the successor is reported unhealthy.
-- A proposal counts as committed when an equal configuration is reported at any entry after the current configuration's. Any other configuration at such an entry stops the coordinator, even one that equals the current configuration.
+- A proposal counts as committed when an equal configuration is reported at any entry beyond the commit index that it was made at. Any other report of an entry after the current configuration's stops the coordinator, even if it equals the proposal or the current configuration.
 - A leader that has no vote in its own configuration hands over before anything else.
 - The leader always counts as caught up. If it's reported unhealthy, it doesn't count toward a quorum.
 - A member's latest progress report counts, even if it's lower. The commit index never goes back.

@@ -78,7 +78,7 @@ Steps, reasons and configurations print as text. A `Configuration` and a `Goal` 
 - Use a configuration as soon as it's appended, as in Raft, and send the log to all of its `members()`.
 - Count votes with `configuration.has_quorum(ids)`, and find what may commit with `configuration.quorum_index(progress)`. Raft's rule still applies, that only an entry of the leader's own term is committed by counting.
 - Let a member answer a request for its vote even if its own configuration doesn't yet make it a voter.
-- Append an entry at the start of each term.
+- Append an entry at the start of each term, and no configuration that the coordinator didn't propose.
 - Give every leader the same goal, for instance by keeping it in the log. A successor that has the old goal will undo the change.
 
 ## What's proved
@@ -92,7 +92,7 @@ These hold for one coordinator of any group, given what you've reported. A membe
 - Whoever gains a vote is a learner that's ready.
 
 **One step at a time**
-- After a proposal there's no further step until you report it not appended, or committed at a later entry than the configuration that it replaces. Replaying old entries doesn't end it.
+- After a proposal there's no further step until you report it not appended, or committed at an entry beyond the commit index that it was made at. Replaying old entries doesn't end it.
 - After a handoff there's no further step until you report it failed.
 - A new coordinator takes no step until its first entry and the configuration that it was given have committed.
 - If you report a committed configuration that's neither the pending proposal, the current entry nor an earlier one, the coordinator answers `:unexpected_change` for good, even during a handoff.
@@ -109,7 +109,7 @@ These hold for one coordinator of any group, given what you've reported. A membe
 
 `next_step` never panics. `Configuration` and `Goal` accept exactly the lists that have a voter, repeat no name, and have no learner that votes.
 
-**Where the proofs stop.** They don't cover your log or its elections, or what passes from one leader to the next. Nothing can check that your reports are true. In particular, a proposal is recognized by its members and a later index, so the coordinator can't tell it from an equal configuration that something else appended.
+**Where the proofs stop.** They don't cover your log or its elections, or what passes from one leader to the next. Nothing can check that your reports are true. In particular, a proposal is recognized by its members and an index beyond that commit index, so the coordinator can't tell it from an equal configuration that something else appended there.
 
 ## What's only tested
 

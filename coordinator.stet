@@ -29,7 +29,12 @@ pub Step is Shown {
   }
 }
 
-type State = idle | proposed(Configuration) | handing_over(Id) | stopped(Index)
+type State =
+  | idle
+  // `after` was the commit index when this was proposed, so its entry has to be a later one.
+  | proposed(Configuration, after: Index)
+  | handing_over(Id)
+  | stopped(Index)
 
 // A leader makes one of these when it's elected, and drops it when it steps down. It can't be
 // copied, since each copy would allow a change of its own.
@@ -47,6 +52,7 @@ pub unique type Coordinator {
   state: State,
 }
   claim @term_start >= 1
+  claim if @state is :proposed(_, after) { after >= @configured_at }
   // Each fact only changes by the report that's about it.
   claim every method {
     @leader == old @leader and @term_start == old @term_start and @max_lag == old @max_lag
@@ -64,7 +70,7 @@ pub unique type Coordinator {
   }
   // A proposal is pending until the log commits it or refuses it.
   claim every method except [report_committed, report_not_appended] {
-    if old @state is :proposed(_) { identical(@state, old @state) }
+    if old @state is :proposed(_, _) { identical(@state, old @state) }
   }
   // A handoff is under way until it fails, or the coordinator stops.
   claim every method except [report_committed, report_handoff_failed] {
@@ -166,7 +172,7 @@ pub fn Coordinator.report_committed(edit self, take committed: Configuration, in
   if index < @configured_at or @state is :stopped(_) { return }
   if index == @configured_at and committed == @configuration { return }
 
-  if index > @configured_at and @state is :proposed(proposal) and committed == proposal {
+  if @state is :proposed(proposal, after) and committed == proposal and index > after {
     @configuration = committed
     @configured_at = index
     @state = :idle
@@ -179,9 +185,9 @@ pub fn Coordinator.report_committed(edit self, take committed: Configuration, in
 // Reports that the log refused the last proposal, so that it can be made again. Never call this for
 // one that's only slow to commit, since it's still in the log.
 pub fn Coordinator.report_not_appended(edit self) {
-  claim if old @state is :proposed(_) { @state is :idle } else { identical(@state, old @state) }
+  claim if old @state is :proposed(_, _) { @state is :idle } else { identical(@state, old @state) }
 
-  if @state is :proposed(_) { @state = :idle }
+  if @state is :proposed(_, _) { @state = :idle }
 }
 
 // Reports that the leader has given up on a handoff, usually after an election timeout. The next
@@ -234,7 +240,7 @@ pub fn Coordinator.next_step(edit self, goal: Goal) -> Step {
 
   // One step at a time.
   claim if result is not :wait(_) { (old self).is_settled() }
-  claim if result is :propose(next) { @state is :proposed(pending) and identical(pending, next) }
+  claim if result is :propose(next) { @is_proposing(next, @commit_index) }
   claim if result is :hand_over(id) { @is_handing_over_to(id) }
   claim if result is :wait(_) | :done { identical(@state, old @state) }
 
@@ -277,7 +283,7 @@ pub fn Coordinator.next_step(edit self, goal: Goal) -> Step {
 
   step = @plan(goal)
   match step {
-    :propose(next) => @state = :proposed(next)
+    :propose(next) => @state = :proposed(next, after: @commit_index)
     :hand_over(id) => @state = :handing_over(id)
     :wait(_) | :done => {}
   }
@@ -363,7 +369,7 @@ fn Coordinator.unfinished_business(self) -> Reason? {
 
   match @state {
     :stopped(index) => :unexpected_change(index)
-    :proposed(_) => :uncommitted_change
+    :proposed(_, _) => :uncommitted_change
     :handing_over(id) => :handing_over(id)
     :idle if @commit_index < @term_start => :new_leader
     :idle if @commit_index < @configured_at => :uncommitted_change
@@ -413,7 +419,7 @@ pub spec fn Coordinator.already_knows(self, committed: Configuration, index: Ind
 
 // This is the pending proposal, at an entry that could be its own.
 pub spec fn Coordinator.awaits(self, committed: Configuration, index: Index) -> Bool {
-  @state is :proposed(proposal) and committed == proposal and index > @configured_at
+  @state is :proposed(proposal, after) and committed == proposal and index > after
 }
 
 pub spec fn Coordinator.is_handing_over_to(self, id: Str) -> Bool {
@@ -425,16 +431,16 @@ pub spec fn Coordinator.failures_of(self, id: Str) -> Int { @failed_handoffs.get
 
 pub spec fn Coordinator.has_stopped(self) -> Bool { @state is :stopped(_) }
 
-// The coordinator is waiting for this proposal to commit, or has stopped for good.
-pub spec fn Coordinator.is_held_by(self, proposal: Configuration) -> Bool {
-  @has_stopped() or (@state is :proposed(pending) and identical(pending, proposal))
+// The coordinator is waiting for this proposal to commit, at an entry after this one.
+pub spec fn Coordinator.is_proposing(self, proposal: Configuration, index: Index) -> Bool {
+  @state is :proposed(pending, after) and identical(pending, proposal) and after == index
 }
 
 // What a reason says is so, and it only names members that have a vote or are due one.
 pub spec fn Coordinator.bears_out(self, reason: Reason, goal: Goal) -> Bool {
   match reason {
     :new_leader => @commit_index < @term_start
-    :uncommitted_change => @state is :proposed(_) or @commit_index < @configured_at
+    :uncommitted_change => @state is :proposed(_, _) or @commit_index < @configured_at
     :handing_over(id) => @is_handing_over_to(id)
     :unexpected_change(index) => @state is :stopped(at) and at == index
     :no_quorum(voters, unhealthy) => (is_a_set_of(voters, @configuration)

@@ -307,9 +307,11 @@ test "a group far larger than any real one is replaced whole" {
   before = List.filled_by(20_000, n => "old{n}")
   after = List.filled_by(20_000, n => "new{n}")
   var coordinator = Coordinator("old0", Configuration(before, after), latest_at: 1, term_start: 2)
-  coordinator.replicate((before + after).join(" "), 3)
+  everyone = (before + after).join(" ")
+  coordinator.replicate(everyone, 2)
   joint = Configuration(after, outgoing: before)
   expect coordinator.next_step(Goal(after)) == :propose(joint)
+  coordinator.replicate(everyone, 3)
   coordinator.report_committed(joint, 3)
   expect coordinator.next_step(Goal(after)) == :hand_over("new0")
 }

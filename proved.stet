@@ -44,11 +44,10 @@ fn gets_a_step(edit coordinator: Coordinator, call: Call) -> Bool {
 pub fn can_overtake_a_change(edit coordinator: Coordinator, goal: Goal, calls: [Call]) -> Bool {
   claim not result
 
-  replaced_at = coordinator.configured_at
   committed_before = coordinator.commit_index
   :propose(proposal) = coordinator.next_step(goal) else return false
   for call in calls {
-    invariant coordinator.is_held_by(proposal) and coordinator.configured_at == replaced_at
+    invariant coordinator.is_proposing(proposal, committed_before) or coordinator.has_stopped()
 
     if call is :not_appended { return false }
     if call is :committed(committed, index) and committed == proposal and index > committed_before {
