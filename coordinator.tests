@@ -225,6 +225,30 @@ test "failed handoffs go around the members that are fit to lead" {
   }
 }
 
+test "a member that comes back late isn't tried again while another is fit" {
+  var coordinator = leading(a_leaving(), "b c d")
+  coordinator.report_health("c", false)
+  for id in ["b", "d", "b", "d", "b", "d"] {
+    expect coordinator.next_step(without_a()) == :hand_over(id)
+    coordinator.report_handoff_failed()
+  }
+
+  coordinator.report_health("c", true)
+  for id in ["c", "b", "d", "c"] {
+    expect coordinator.next_step(without_a()) == :hand_over(id)
+    coordinator.report_handoff_failed()
+  }
+}
+
+test "a failed successor isn't tried again for the log that its handoff sent it" {
+  var coordinator = leading(a_leaving(), "b d")
+  for at, id in ["b", "d", "b"] {
+    expect coordinator.next_step(without_a()) == :hand_over(id)
+    coordinator.report_progress(id, 11 + at)
+    coordinator.report_handoff_failed()
+  }
+}
+
 test "the leader doesn't hand over to a member that's behind" {
   var coordinator = leading(a_leaving(), "b c d")
   coordinator.report_progress("b", 9)
