@@ -249,6 +249,37 @@ test "a failed successor isn't tried again for the log that its handoff sent it"
   }
 }
 
+// How b, c and d are doing before a handoff, and which of them the goal keeps. An entry from 10 on
+// is caught up.
+type Held = Int where 9 <= it <= 12
+data Condition { is_healthy: Bool, held: Held, is_in_goal: Bool }
+
+test "nobody is tried again until every other fit member has had a turn" (
+  rounds: List<[Condition; 3]>,
+) {
+  var coordinator = leading(a_leaving(), "b c d"), tried = List<Id>()
+  for conditions in rounds {
+    var fit = List<Id>(), wanted: List<Id> = ["e"]
+    for at, id in ["b", "c", "d"] {
+      condition = conditions[at]
+      coordinator.report_health(id, condition.is_healthy)
+      coordinator.report_progress(id, condition.held)
+      if condition.is_healthy and condition.held >= 10 { fit.push(id) }
+      if condition.is_in_goal { wanted.push(id) }
+    }
+
+    step = coordinator.next_step(Goal(wanted))
+    expect (step is :hand_over(_)) == (fit.size >= 2)
+    :hand_over(successor) = step else continue
+    if tried.find_last_where(id => id == successor) is some(last_turn) {
+      expect fit.all(id => tried[last_turn..].has(id))
+    }
+
+    tried.push(successor)
+    coordinator.report_handoff_failed()
+  }
+}
+
 test "the leader doesn't hand over to a member that's behind" {
   var coordinator = leading(a_leaving(), "b c d")
   coordinator.report_progress("b", 9)
