@@ -20,7 +20,7 @@
 - The joint stage waits for every newcomer, even if there's a quorum without it. To go on without one, change the goal.
 - A learner that the goal leaves out is dropped in the next change.
 - If the goal changes during the joint stage to anything but the old voters, that stage is finished first.
-- The successor is the fit member with the fewest failed handoffs, then one that the goal keeps as a voter, then the one with the longest log, then the first by name.
+- Fit members take turns as the successor. Those that haven't been tried come first: one that the goal keeps as a voter, then the one with the longest log, then the first by name. After them comes the one whose last handoff failed longest ago.
 - A handoff lasts until it's reported failed, even if the successor is reported unhealthy.
 - A proposal counts as committed when an equal configuration is reported at any entry beyond the commit index that it was made at. Any other report of an entry after the current configuration's stops the coordinator, even if it equals the proposal or the current configuration.
 - A leader that has no vote in its own configuration hands over before anything else.

@@ -48,10 +48,13 @@ pub unique type Coordinator {
   internal readonly commit_index: Index,
   healthy: Set<Id>,
   progress: Map<Id, Index>,
-  failed_handoffs: Map<Id, Int>,
+  failed_handoffs: Int,
+  // The failed handoffs are numbered from 1, and this has the number of each member's latest.
+  last_failures: Map<Id, Int>,
   state: State,
 }
   claim @term_start >= 1
+  claim every id: Id { 0 <= (@last_failures.get(id) else 0) <= @failed_handoffs }
   claim if @state is :proposed(_, after) { after >= @configured_at }
   // Each fact only changes by the report that's about it.
   claim every method {
@@ -63,7 +66,7 @@ pub unique type Coordinator {
     @commit_index == old @commit_index
   }
   claim every method except [report_handoff_failed] {
-    identical(@failed_handoffs, old @failed_handoffs)
+    identical(@last_failures, old @last_failures)
   }
   claim every method except [report_committed] {
     identical(@configuration, old @configuration) and @configured_at == old @configured_at
@@ -99,7 +102,7 @@ pub fn Coordinator.new(
   claim result.leader == leader and result.term_start == term_start and result.max_lag == max_lag
   claim identical(result.configuration, old latest) and result.configured_at == latest_at
   claim result.state is :idle and result.commit_index == 0 and result.progress.is_empty()
-  claim result.failed_handoffs.is_empty()
+  claim result.last_failures.is_empty()
   claim every id: Id { result.healthy.has(id) == (id == leader) }
 
   var healthy = Set<Id>()
@@ -113,7 +116,8 @@ pub fn Coordinator.new(
     commit_index: 0,
     healthy,
     progress: Map(),
-    failed_handoffs: Map(),
+    failed_handoffs: 0,
+    last_failures: Map(),
     state: :idle,
   }
 }
@@ -194,17 +198,18 @@ pub fn Coordinator.report_not_appended(edit self) {
 // one goes to another member, if there's one that's fit for it.
 pub fn Coordinator.report_handoff_failed(edit self) {
   claim if old @state is :handing_over(_) { @state is :idle } else { identical(@state, old @state) }
+
+  // The successor goes to the back of the line, and everyone else keeps their place.
   claim every other: Id {
-    @failures_of(other)
-      == if (old self).is_handing_over_to(other) {
-        min((old self).failures_of(other) + 1, Int.max_value())
-      } else {
-        (old self).failures_of(other)
-      }
+    if not (old self).is_handing_over_to(other) {
+      @last_failure(other) == (old self).last_failure(other)
+        and if old @state is :handing_over(id) { @last_failure(other) < @last_failure(id) }
+    }
   }
 
   :handing_over(id) = @state else return
-  @failed_handoffs.increment(id)
+  @failed_handoffs += 1
+  @last_failures[id] = @failed_handoffs
   @state = :idle
 }
 
@@ -347,15 +352,15 @@ fn Coordinator.plan(self, goal: Goal) -> Step {
   :hand_over(@successor(lasting.intersection(ready), goal))
 }
 
-// The best of these to lead next. Failed handoffs count first, so that one member that looks fit
-// and never takes over can't hold up the change.
+// The best of these to lead next. They take turns, so that one member that looks fit and never
+// takes over can't hold up the change.
 fn Coordinator.successor(self, candidates: Set<Id>, goal: Goal) -> Id {
   claim candidates.has(result)
   claim every other in candidates { not @is_better_successor(other, result, goal) }
 
   candidates.keys().min_by(
     id => (
-      @failed_handoffs.get(id) else 0,
+      @last_failures.get(id) else 0,
       not goal.voters.has(id),
       -(@progress.get(id) else 0),
       id[..],
@@ -386,9 +391,9 @@ pub spec fn Coordinator.keeps_its_vote(self, id: Str, next: Configuration) -> Bo
   @configuration.is_voter(id) and next.is_voter(id)
 }
 
-// Fewer failed handoffs count first, then a vote in the goal, then a longer log, and then the name.
+// An earlier last failure counts first, then a vote in the goal, a longer log, and the name.
 pub spec fn Coordinator.is_better_successor(self, a: Str, b: Str, goal: Goal) -> Bool {
-  if @failures_of(a) != @failures_of(b) { return @failures_of(a) < @failures_of(b) }
+  if @last_failure(a) != @last_failure(b) { return @last_failure(a) < @last_failure(b) }
   if goal.voters.has(a) != goal.voters.has(b) { return goal.voters.has(a) }
   a_holds = @progress.get(a) else 0
   b_holds = @progress.get(b) else 0
@@ -426,8 +431,8 @@ pub spec fn Coordinator.is_handing_over_to(self, id: Str) -> Bool {
   @state is :handing_over(successor) and successor == id
 }
 
-// How many handoffs to this member have failed.
-pub spec fn Coordinator.failures_of(self, id: Str) -> Int { @failed_handoffs.get(id) else 0 }
+// The number of the last handoff to this member that failed, or 0 if none has.
+pub spec fn Coordinator.last_failure(self, id: Str) -> Int { @last_failures.get(id) else 0 }
 
 pub spec fn Coordinator.has_stopped(self) -> Bool { @state is :stopped(_) }
 
