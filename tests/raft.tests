@@ -83,6 +83,11 @@ fn Node.hear_of(edit self, term: Int) {
   @leadership = none
 }
 
+// Like most Rafts, and as the README allows, this one only lets a voter stand for election.
+fn Cluster.may_stand(self, id: Str) -> Bool {
+  latest(@nodes[id].log) is some((configuration, _)) and configuration.is_voter(id)
+}
+
 fn Cluster.leaders(self) -> List<Id> { names.filter(id => @nodes[id].leadership is not none) }
 
 fn Cluster.send(edit self, sender: Str, receiver: Str, take body: Body) {
@@ -119,8 +124,8 @@ fn Cluster.deliver(edit self, message: Message) {
 }
 
 fn Cluster.campaign(edit self, candidate: Str) {
+  if not @may_stand(candidate) { return }
   edit node = @nodes[candidate]
-  if node.log.is_empty() { return }
   node.hear_of(node.term + 1)
   node.has_voted = true
   node.votes = Set<Id>()
@@ -444,6 +449,19 @@ fn Cluster.elect(edit self, candidate: Str, voters: [Id]) {
   expect @leaders().has(candidate)
 }
 
+// A machine is lost for good, and the others stand in turn until one wins.
+fn Cluster.elect_without(edit self, lost: Str) -> Id? {
+  for id in names {
+    if id == lost { continue }
+    @campaign(id)
+    @in_flight.retain(message => message.receiver != lost)
+    @deliver_all()
+    if @leaders().has(id) { return id }
+  }
+
+  none
+}
+
 // Leaving the joint stage and undoing it have no quorum in common, so this is where a group would
 // split if a new leader acted before it had committed an entry of its own.
 test "a new leader doesn't undo a joint stage that the last one may have left" {
@@ -510,6 +528,49 @@ test "a leader that has been cut off doesn't say to shut down the group's new vo
   expect cluster.leaders() == ["a", "b"]
   cluster.report_health("a", ["a"])
   expect not cluster.steer("a", before)
+}
+
+test "a learner has to stand if the leader is lost when only that learner has its entry" {
+  var cluster = Cluster()
+  goal = Goal(["a", "c", "d"])
+  cluster.elect("a", names)
+  for _ in 0..2 {
+    cluster.work_with("a", ["b", "c", "d"])
+    _ = cluster.steer("a", goal)
+  }
+
+  // Only a has the joint entry, so it needs d's vote, and b needs a's. Both are refused, since each
+  // of those has a later log.
+  cluster.elect("c", ["b"])
+  cluster.work_with("c", ["d"])
+  expect cluster.elect_without("c") == "d"
+
+  cluster.work_with("d", ["a", "b"])
+  _ = cluster.steer("d", goal)
+  cluster.deliver_all()
+  expect cluster.leaders() == ["a", "c"]
+}
+
+test "an old voter has to stand if the leader is lost as it makes them learners" {
+  var cluster = Cluster()
+  goal = Goal(["d", "e", "f"], learners: ["a", "b", "c"])
+  cluster.elect("a", names)
+  for _ in 0..3 {
+    cluster.work_with("a", names)
+    _ = cluster.steer("a", goal)
+  }
+
+  // e and f are still in the joint stage, so they need the old voters, which have later logs.
+  cluster.deliver_all()
+  cluster.work_with("d", names)
+  _ = cluster.steer("d", goal)
+  cluster.work_with("d", ["a", "b", "c"])
+  expect cluster.elect_without("d") == "a"
+
+  cluster.work_with("a", ["e", "f"])
+  _ = cluster.steer("a", goal)
+  cluster.deliver_all()
+  expect cluster.leaders() == ["d", "e"]
 }
 
 test "no term has two leaders, no commit is lost, and the goal is reached" (seed: u64) {
