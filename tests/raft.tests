@@ -242,13 +242,32 @@ fn Cluster.record_commit(edit self, entries: [Entry], term: Int) {
 
 // The members that would win an election now if every message arrived. Checking them all finds a
 // split without waiting for the one election that would show it.
-fn Cluster.electable(self) -> List<Id> {
-  names.filter(candidate => {
+fn Cluster.electable(self, up: [Id] = names) -> List<Id> {
+  up.filter(candidate => {
     log = @nodes[candidate].log
     (configuration, _) = latest(log) else return false
-    votes = names.filter(id => recency_of(@nodes[id].log) <= recency_of(log))
+    votes = up.filter(id => recency_of(@nodes[id].log) <= recency_of(log))
     configuration.has_quorum(Set.of(votes))
   })
+}
+
+// During a change, losing a machine mustn't leave the group without a leader, so long as the rest
+// are a quorum both of the committed configuration and of each one that has yet to commit.
+fn Cluster.expect_to_survive_a_loss(self) {
+  (committed, committed_at) = latest(@committed) else panic("the first entry is committed")
+  uncommitted = names.filter_map(id => {
+    (configuration, at) = try latest(@nodes[id].log)
+    if at > committed_at { configuration } else { none }
+  })
+
+  if uncommitted.is_empty() { return }
+  for lost in names {
+    up = names.filter(id => id != lost)
+    votes = Set.of(up)
+    if committed.has_quorum(votes) and uncommitted.all(next => next.has_quorum(votes)) {
+      expect @electable(up).any(id => @may_stand(id))
+    }
+  }
 }
 
 // Once a leader is done, members get shut down. So no change that an earlier leader left behind may
@@ -370,6 +389,7 @@ fn Cluster.suffer(edit self, edit rng: random.Rng) {
     if rng.below(15) == 0 { cut_off = names.filter(_ => rng.below(5) == 0) }
     if rng.below(12) == 0 { goal = rng.below(goals.size) }
     @carry_messages(edit rng, cut_off)
+    @expect_to_survive_a_loss()
 
     leaders = @leaders()
     if rng.below(if leaders.is_empty() { 2 } else { 40 }) == 0 {
