@@ -4,6 +4,7 @@
 - **When does a configuration take effect?** The spec doesn't say. The package assumes Raft's rule, that a member uses the latest configuration in its log, committed or not.
 - **May the group leave the joint stage once its old voters have lost their majority?** Raft would allow it. The spec says that every decision in that stage needs a majority of each set, so the package waits.
 - **What does "caught up" mean?** Here a member has the entry of the current configuration and an entry of the current leader, and is at most `max_lag` entries behind the commit index. The user reports no times, so the lag is counted in entries.
+- **Can your users' logs let a learner stand for election?** The package relies on it, and many Rafts don't allow it. In those, losing the leader during a change can leave the group without one until that machine comes back. The package doesn't run elections, so it can only ask for this in the README.
 
 ## Rules that must always hold
 1. My group never splits in two: any quorum before a step shares a member with any quorum after it.

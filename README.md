@@ -78,6 +78,7 @@ Steps, reasons and configurations print as text. A `Configuration` and a `Goal` 
 - Use a configuration as soon as it's appended, as in Raft, and send the log to all of its `members()`.
 - Count votes with `configuration.has_quorum(ids)`, and find what may commit with `configuration.quorum_index(progress)`. Raft's rule still applies, that only an entry of the leader's own term is committed by counting.
 - Let a member answer a request for its vote even if its own configuration doesn't yet make it a voter.
+- Let any member that has a log stand for election, **even a learner**. If the leader is lost during a change, a learner may be the only one that can win. `has_quorum` leaves out its own vote, and its coordinator hands over to a voter.
 - Append an entry at the start of each term, and no configuration that the coordinator didn't propose.
 - Give every leader the same goal, for instance by keeping it in the log. A successor that has the old goal will undo the change.
 

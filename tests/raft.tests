@@ -83,10 +83,8 @@ fn Node.hear_of(edit self, term: Int) {
   @leadership = none
 }
 
-// Like most Rafts, and as the README allows, this one only lets a voter stand for election.
-fn Cluster.may_stand(self, id: Str) -> Bool {
-  latest(@nodes[id].log) is some((configuration, _)) and configuration.is_voter(id)
-}
+// As the README asks, a member may stand for election whether or not it has a vote.
+fn Cluster.may_stand(self, id: Str) -> Bool { not @nodes[id].log.is_empty() }
 
 fn Cluster.leaders(self) -> List<Id> { names.filter(id => @nodes[id].leadership is not none) }
 
@@ -373,10 +371,12 @@ fn Cluster.carry_messages(edit self, edit rng: random.Rng, cut_off: [Id]) {
   }
 }
 
-fn Cluster.deliver_all(edit self) {
+fn Cluster.deliver_all(edit self, lost: [Id] = []) {
   @in_flight.append(replace(edit @delayed, []))
   while not @in_flight.is_empty() {
-    for message in replace(edit @in_flight, []) { @deliver(message) }
+    for message in replace(edit @in_flight, []) {
+      if not lost.has(message.receiver) { @deliver(message) }
+    }
   }
 }
 
@@ -474,8 +474,7 @@ fn Cluster.elect_without(edit self, lost: Str) -> Id? {
   for id in names {
     if id == lost { continue }
     @campaign(id)
-    @in_flight.retain(message => message.receiver != lost)
-    @deliver_all()
+    @deliver_all(lost: [lost])
     if @leaders().has(id) { return id }
   }
 
@@ -563,11 +562,13 @@ test "a learner has to stand if the leader is lost when only that learner has it
   // of those has a later log.
   cluster.elect("c", ["b"])
   cluster.work_with("c", ["d"])
+  expect cluster.electable(up: ["a", "b", "d"]) == ["d"]
   expect cluster.elect_without("c") == "d"
 
+  // d hands over to a voter. c never hears that it was replaced.
   cluster.work_with("d", ["a", "b"])
   _ = cluster.steer("d", goal)
-  cluster.deliver_all()
+  cluster.deliver_all(lost: ["c"])
   expect cluster.leaders() == ["a", "c"]
 }
 
@@ -585,11 +586,13 @@ test "an old voter has to stand if the leader is lost as it makes them learners"
   cluster.work_with("d", names)
   _ = cluster.steer("d", goal)
   cluster.work_with("d", ["a", "b", "c"])
+  expect cluster.electable(up: ["a", "b", "c", "e", "f"]) == ["a", "b", "c"]
   expect cluster.elect_without("d") == "a"
 
+  // a hands over to a voter. d never hears that it was replaced.
   cluster.work_with("a", ["e", "f"])
   _ = cluster.steer("a", goal)
-  cluster.deliver_all()
+  cluster.deliver_all(lost: ["d"])
   expect cluster.leaders() == ["d", "e"]
 }
 
