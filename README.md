@@ -80,6 +80,7 @@ Steps, reasons and configurations print as text. A `Configuration` and a `Goal` 
 - Let a member answer a request for its vote even if its own configuration doesn't yet make it a voter.
 - Let any member that has a log stand for election, **even a learner**. If the leader is lost during a change, a learner may be the only one that can win. `has_quorum` leaves out its own vote, and its coordinator hands over to a voter.
 - Append an entry at the start of each term, and no configuration that the coordinator didn't propose.
+- Give a machine that has lost its disk a **new name**, if it has ever had a vote or stood for election. That goes for one that you removed and wiped, too. Under its old name it could help a member that missed the change to start a second group.
 - Give every leader the same goal, for instance by keeping it in the log. A successor that has the old goal will undo the change.
 
 ## What's proved
@@ -114,7 +115,7 @@ These hold for one coordinator of any group, given what you've reported. A membe
 
 ## What's only tested
 
-- That a whole group stays safe across leaders, and reaches its goal once the faults end. tests/raft.tests runs the package in a small Raft of six machines. It has partitions, leaders that crash, wrong health reports, changing goals, refused proposals, commits that are reported late or twice, and messages that are lost, repeated or delayed. No machine in it loses its disk.
+- That a whole group stays safe across leaders, and reaches its goal once the faults end. tests/raft.tests runs the package in a small Raft of six machines. It has partitions, leaders that crash, wrong health reports, changing goals, refused proposals, commits that are reported late or twice, messages that are lost, repeated or delayed, and learners that lose their disks. It also checks that during a change, somebody could be elected without any one machine that the quorums can spare.
 - Which reason is given when several are true, and that mending the members that the reasons name clears the way.
 - Which error a bad list of names gets, and the text, JSON and bytes forms.
 

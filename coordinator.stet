@@ -133,7 +133,7 @@ pub fn Coordinator.report_health(edit self, id: Str, is_healthy: Bool) {
 }
 
 // Reports the last entry that a member is known to share with the leader. The latest report counts
-// even if it's lower, since the member may have lost its disk.
+// even if it's lower, since a learner may have lost its disk.
 pub fn Coordinator.report_progress(edit self, id: Str, index: Index) {
   claim every other: Id {
     @progress.get(other) == if other == id { some(index) } else { (old @progress).get(other) }

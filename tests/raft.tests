@@ -1,6 +1,7 @@
 // Runs the package inside a small Raft, through elections, partitions, crashes, wrong health
 // reports and changes of mind. A message may be lost, repeated, or delayed past later ones. The
-// log may refuse a proposal, and a commit may be reported late or more than once.
+// log may refuse a proposal, a commit may be reported late or more than once, and a learner may
+// lose its disk.
 
 import membership { Configuration, Coordinator, Goal, Id, Index }
 import random
@@ -51,6 +52,10 @@ type Cluster {
   committed: List<Entry>,
   committed_in: Int = 0,
   led_terms: Set<Int> = Set(),
+  // The machines that have ever had a vote or stood for election, and so have to keep their disks.
+  trusted: Set<Id> = Set.of(names[..3]),
+  // The longest log that each machine has lost with its disk.
+  lost_logs: Map<Id, Index> = Map(),
   // How often each kind of step or fault happened.
   taken: Map<Text, Int> = Map(),
 }
@@ -123,6 +128,7 @@ fn Cluster.deliver(edit self, message: Message) {
 
 fn Cluster.campaign(edit self, candidate: Str) {
   if not @may_stand(candidate) { return }
+  @trusted.add(candidate)
   edit node = @nodes[candidate]
   node.hear_of(node.term + 1)
   node.has_voted = true
@@ -301,11 +307,14 @@ fn Cluster.steer(edit self, leader: Str, goal: Goal, log_refuses: Bool = false) 
         @taken.increment("refusal")
       } else {
         node.log.push(Entry { term: node.term, configuration: next })
+        @trusted.add_all(next.voters)
         @taken.increment(kind_of_change(current, next))
       }
 
+      // The leader may not have heard yet that a learner has lost its disk.
       for id in next.voters {
-        if not current.is_voter(id) { expect @nodes[id].log.size >= configured_at }
+        held = max(@nodes[id].log.size, @lost_logs.get(id) else 0)
+        if not current.is_voter(id) { expect held >= configured_at }
       }
     }
     :hand_over(successor) => {
@@ -330,6 +339,13 @@ fn Cluster.give_up_handoff(edit self, leader: Str) {
   leadership.is_handing_over = false
   leadership.coordinator.report_handoff_failed()
   @taken.increment("failed handoff")
+}
+
+// The machine comes back empty under the same name. What it sent before may still arrive.
+fn Cluster.lose_disk(edit self, id: Str) {
+  @lost_logs[id] = max(@nodes[id].log.size, @lost_logs.get(id) else 0)
+  @nodes[id] = Node { log: [] }
+  @taken.increment("lost disk")
 }
 
 fn kind_of_change(current: Configuration, next: Configuration) -> Text {
@@ -390,6 +406,11 @@ fn Cluster.suffer(edit self, edit rng: random.Rng) {
     if rng.below(12) == 0 { goal = rng.below(goals.size) }
     @carry_messages(edit rng, cut_off)
     @expect_to_survive_a_loss()
+
+    unlucky = names[rng.below(names.size)]
+    if rng.below(20) == 0 and not @trusted.has(unlucky) and not @nodes[unlucky].log.is_empty() {
+      @lose_disk(unlucky)
+    }
 
     leaders = @leaders()
     if rng.below(if leaders.is_empty() { 2 } else { 40 }) == 0 {
@@ -596,6 +617,28 @@ test "an old voter has to stand if the leader is lost as it makes them learners"
   expect cluster.leaders() == ["d", "e"]
 }
 
+// This is why the README asks for a new name. No coordinator takes part, so none could prevent it.
+test "a removed voter that comes back empty under its old name could revive the old group" {
+  var cluster = Cluster()
+  goal = Goal(["d", "e", "f"])
+  cluster.elect("a", names)
+  for _ in 0..3 {
+    cluster.work_with("a", ["b", "d", "e", "f"])
+    _ = cluster.steer("a", goal)
+  }
+
+  cluster.deliver_all()
+  cluster.work_with("d", ["a", "b", "e", "f"])
+  _ = cluster.steer("d", goal)
+  cluster.work_with("d", ["e", "f"])
+  expect cluster.steer("d", goal)
+
+  // c has missed the whole change, and only the logs of a and b keep it from being elected.
+  expect cluster.electable() == ["d", "e", "f"]
+  cluster.lose_disk("a")
+  expect cluster.electable() == ["c", "d", "e", "f"]
+}
+
 test "no term has two leaders, no commit is lost, and the goal is reached" (seed: u64) {
   set_time_limit(120s)
   _ = run(seed)
@@ -604,12 +647,12 @@ test "no term has two leaders, no commit is lost, and the goal is reached" (seed
 test "the runs take every kind of step, many times" {
   set_time_limit(120s)
   var taken = Map<Text, Int>()
-  for seed in 0..100 {
+  for seed in 0..200 {
     for kind, count in run(u64(seed)).taken { taken.get_or_insert(kind, 0) += count }
   }
 
   for kind in ["learners", "enter", "leave", "undo", "handoff"] { expect taken[kind] >= 20 }
-  for fault in ["late progress", "failed handoff", "refusal", "new coordinator"] {
+  for fault in ["late progress", "failed handoff", "refusal", "new coordinator", "lost disk"] {
     expect taken[fault] >= 20
   }
 }
