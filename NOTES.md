@@ -5,6 +5,7 @@
 - **May the group leave the joint stage once its old voters have lost their majority?** Raft would allow it. The spec says that every decision in that stage needs a majority of each set, so the package waits.
 - **What does "caught up" mean?** Here a member has the entry of the current configuration and an entry of the current leader, and is at most `max_lag` entries behind the commit index. The user reports no times, so the lag is counted in entries.
 - **Can your users' logs let a learner stand for election?** The package relies on it, and many Rafts don't allow it. In those, losing the leader during a change can leave the group without one until that machine comes back. The package doesn't run elections, so it can only ask for this in the README.
+- **Should the user report where a proposal was appended?** Today they don't, so an equal configuration that something else appends beyond the commit index is taken for the proposal, and a second change may start before the first commits. The README forbids such entries. Reporting the index would stop the coordinator there too, at the cost of one more call for every user.
 
 ## Rules that must always hold
 1. My group never splits in two: any quorum before a step shares a member with any quorum after it.
@@ -14,6 +15,7 @@
 5. A newcomer gets a vote only after it has been a learner and has caught up.
 6. A leader never proposes its own removal. It hands over first, to a healthy, caught-up voter that stays.
 7. A group whose members are healthy and caught up isn't kept waiting, and ends with exactly the members that I asked for.
+8. A leader that has been told that it can't reach a majority never tells me to shut members down.
 
 ## Other rules
 - A step, including a handoff and `:done`, needs a quorum that's caught up as well as healthy.

@@ -90,7 +90,7 @@ These hold for one coordinator of any group, given what you've reported. A membe
 **Quorums**
 - Any quorum of the configuration before a proposal shares a member with any quorum of the proposed one. The voters only change through the joint stage.
 - `has_quorum` and `quorum_index` count exactly a majority of the voters, and in the joint stage a majority of each set.
-- A proposal is only made if the ready members are a quorum both before it and after it, and a handoff only if they're a quorum now.
+- A proposal is only made if the ready members are a quorum both before it and after it, and a handoff or `:done` only if they're a quorum now.
 - Whoever gains a vote is a learner that's ready.
 
 **One step at a time**
@@ -111,12 +111,12 @@ These hold for one coordinator of any group, given what you've reported. A membe
 
 `next_step` never panics. `Configuration` and `Goal` accept exactly the lists that have a voter, repeat no name, and have no learner that votes.
 
-**Where the proofs stop.** They don't cover your log or its elections, or what passes from one leader to the next. Nothing can check that your reports are true. In particular, a proposal is recognized by its members and an index beyond that commit index, so the coordinator can't tell it from an equal configuration that something else appended there.
+**Where the proofs stop.** They don't cover your log or its elections, or what passes from one leader to the next. Nothing can check that your reports are true, or that the leader hasn't been replaced since you made them. A proposal is recognized by its members and an index beyond that commit index, so the coordinator can't tell it from an equal configuration that something else appended there.
 
 ## What's only tested
 
 - That a whole group stays safe across leaders, and reaches its goal once the faults end. tests/raft.tests runs the package in a small Raft of six machines. It has partitions, leaders that crash, wrong health reports, changing goals, refused proposals, commits that are reported late or twice, messages that are lost, repeated or delayed, and learners that lose their disks. It also checks that during a change, somebody could be elected without any one machine that the quorums can spare.
 - Which reason is given when several are true, and that mending the members that the reasons name clears the way.
-- Which error a bad list of names gets, and the text, JSON and bytes forms.
+- Which error a bad list of names gets, that `max_lag` is 100 by default, and the text, JSON and bytes forms.
 
-That indexes aren't negative, and that `term_start` is at least 1, is checked at run time, by a panic.
+That indexes aren't negative, that `term_start` is at least 1, and that `max_lag` is from 0 to 2^56, is checked at run time, by a panic.
