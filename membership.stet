@@ -6,13 +6,20 @@ must only panic explicitly
 
 import ./configuration
 import ./coordinator
+import ./timing
 import ./waiting
+
+pub type Span = timing.Span
 
 pub type Id = configuration.Id
 pub type Index = configuration.Index
 pub type Configuration = configuration.Configuration
 pub type Goal = configuration.Goal
 pub type Invalid = configuration.Invalid
+pub type Time = timing.Time
+pub type Timing = timing.Timing
+pub type Setting = timing.Setting
+pub type InvalidTiming = timing.InvalidTiming
 pub type Reason = waiting.Reason
 pub type Step = coordinator.Step
 pub type Coordinator = coordinator.Coordinator
