@@ -1,8 +1,11 @@
 // Keeps what a leader has reported, and decides the group's next step.
 
+part timers
+
 import ./configuration {
   Configuration, Goal, Id, Index, all_are_a_quorum, is_at, more_is_a_quorum, shares_a_set,
 }
+import ./timing { Time, Timing, end_of }
 import ./waiting { Reason, is_a_set_of, lacks_majority, obstacle }
 
 const default_max_lag = 100
@@ -52,6 +55,12 @@ pub unique type Coordinator {
   // The failed handoffs are numbered from 1, and this has the number of each member's latest.
   last_failures: Map<Id, Int>,
   state: State,
+  // Without timing, the fields after this one aren't used.
+  timing: Timing?,
+  // The latest time reported.
+  now: Time,
+  // When each member was last reported healthy.
+  heard_at: Map<Id, Time>,
 }
   claim @term_start >= 1
   claim every id: Id { 0 <= (@last_failures.get(id) else 0) <= @failed_handoffs }
@@ -60,7 +69,10 @@ pub unique type Coordinator {
   claim every method {
     @leader == old @leader and @term_start == old @term_start and @max_lag == old @max_lag
   }
-  claim every method except [report_health] { identical(@healthy, old @healthy) }
+  claim every method { @timing == old @timing }
+  claim every method except [report_time] { @now == old @now }
+  claim every method except [report_health] { identical(@heard_at, old @heard_at) }
+  claim every method except [report_health, report_time] { identical(@healthy, old @healthy) }
   claim every method except [report_progress] { identical(@progress, old @progress) }
   claim every method except [report_commit_index, report_committed] {
     @commit_index == old @commit_index
@@ -102,7 +114,7 @@ pub fn Coordinator.new(
   claim result.leader == leader and result.term_start == term_start and result.max_lag == max_lag
   claim identical(result.configuration, old latest) and result.configured_at == latest_at
   claim result.state is :idle and result.commit_index == 0 and result.progress.is_empty()
-  claim result.last_failures.is_empty()
+  claim result.last_failures.is_empty() and result.timing is none
   claim every id: Id { result.healthy.has(id) == (id == leader) }
 
   var healthy = Set<Id>()
@@ -119,17 +131,32 @@ pub fn Coordinator.new(
     failed_handoffs: 0,
     last_failures: Map(),
     state: :idle,
+    timing: none,
+    now: 0,
+    heard_at: Map(),
   }
 }
 
 // Until it's reported, only the leader counts as healthy. A machine may be reported before it
-// joins.
+// joins. With timing, a report that a member is healthy only lasts for the silence.
 pub fn Coordinator.report_health(edit self, id: Str, is_healthy: Bool) {
   claim every other: Id {
     @healthy.has(other) == if other == id { is_healthy } else { (old @healthy).has(other) }
   }
 
-  if is_healthy { @healthy.add(id) } else { @healthy.swap_remove(id) }
+  claim if @timing is not none {
+    every other: Id {
+      @heard_at.get(other)
+        == if other == id and is_healthy { some(@now) } else { (old @heard_at).get(other) }
+    }
+  }
+
+  if is_healthy {
+    @healthy.add(id)
+    if @timing is not none { @heard_at[id] = @now }
+  } else {
+    @healthy.swap_remove(id)
+  }
 }
 
 // Reports the last entry that a member is known to share with the leader. The latest report counts

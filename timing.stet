@@ -6,6 +6,13 @@ pub type Time = Int
 // A length of time, in milliseconds.
 pub type Span = Int where it >= 1
 
+// When a span ends. That may be later than any time that can be reported, as it is if a setting is
+// `Int.max_value()`.
+pub type Deadline = i128
+
+// A span is over at this time, and at every later one.
+pub fn end_of(start: Time, span: Span) -> Deadline { i128(start) + span }
+
 pub type Timing {
   // How long a report that a member is healthy lasts.
   pub readonly silence: Span,
