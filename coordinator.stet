@@ -5,7 +5,7 @@ part timers
 import ./configuration {
   Configuration, Goal, Id, Index, all_are_a_quorum, is_at, more_is_a_quorum, shares_a_set,
 }
-import ./timing { Time, Timing, end_of }
+import ./timing { Deadline, Time, Timing, end_of }
 import ./waiting { Reason, is_a_set_of, lacks_majority, obstacle }
 
 const default_max_lag = 100
@@ -61,10 +61,17 @@ pub unique type Coordinator {
   now: Time,
   // When each member was last reported healthy.
   heard_at: Map<Id, Time>,
+  // When each learner's time without a break began. For one that isn't here, it begins now at best.
+  unbroken_since: Map<Id, Time>,
 }
   claim @term_start >= 1
   claim every id: Id { 0 <= (@last_failures.get(id) else 0) <= @failed_handoffs }
   claim if @state is :proposed(_, after) { after >= @configured_at }
+  claim every id: Id {
+    if @unbroken_since.get(id) is some(since) {
+      since <= @now and @healthy.has(id) and @configuration.learners.has(id)
+    }
+  }
   // Each fact only changes by the report that's about it.
   claim every method {
     @leader == old @leader and @term_start == old @term_start and @max_lag == old @max_lag
@@ -73,6 +80,9 @@ pub unique type Coordinator {
   claim every method except [report_time] { @now == old @now }
   claim every method except [report_health] { identical(@heard_at, old @heard_at) }
   claim every method except [report_health, report_time] { identical(@healthy, old @healthy) }
+  claim every method except [report_health, report_time, report_committed] {
+    identical(@unbroken_since, old @unbroken_since)
+  }
   claim every method except [report_progress] { identical(@progress, old @progress) }
   claim every method except [report_commit_index, report_committed] {
     @commit_index == old @commit_index
@@ -134,6 +144,7 @@ pub fn Coordinator.new(
     timing: none,
     now: 0,
     heard_at: Map(),
+    unbroken_since: Map(),
   }
 }
 
@@ -151,11 +162,18 @@ pub fn Coordinator.report_health(edit self, id: Str, is_healthy: Bool) {
     }
   }
 
+  // Being unhealthy is a break, however brief.
+  claim every other: Id {
+    @last_break(other)
+      == if other == id and not is_healthy { @now } else { (old self).last_break(other) }
+  }
+
   if is_healthy {
     @healthy.add(id)
     if @timing is not none { @heard_at[id] = @now }
   } else {
     @healthy.swap_remove(id)
+    @unbroken_since.swap_remove(id)
   }
 }
 
@@ -199,11 +217,18 @@ pub fn Coordinator.report_committed(edit self, take committed: Configuration, in
 
   claim @commit_index == max(old @commit_index, index)
 
+  // A learner that stays one keeps its time without a break.
+  claim every id: Id {
+    @last_break(id)
+      == if @configuration.learners.has(id) { (old self).last_break(id) } else { @now }
+  }
+
   @report_commit_index(index)
   if index < @configured_at or @state is :stopped(_) { return }
   if index == @configured_at and committed == @configuration { return }
 
   if @state is :proposed(proposal, after) and committed == proposal and index > after {
+    @unbroken_since.retain((id, _) => committed.learners.has(id))
     @configuration = committed
     @configured_at = index
     @state = :idle
@@ -284,11 +309,14 @@ pub fn Coordinator.next_step(edit self, goal: Goal) -> Step {
   // The healthy members could commit a proposal.
   claim if result is :propose(next) { next.has_quorum(@healthy) }
 
-  // Nobody gets a vote without having caught up as a learner.
+  // Nobody gets a vote without having caught up as a learner, and with timing, stayed that way.
   claim if result is :propose(next) {
     every id: Id {
       if next.is_voter(id) and not @configuration.is_voter(id) {
-        @configuration.learners.has(id) and @healthy.has(id) and @is_caught_up(id)
+        @configuration.learners.has(id)
+          and @healthy.has(id)
+          and @is_caught_up(id)
+          and @has_had_its_steady_time(id)
       }
     }
   }
@@ -324,12 +352,13 @@ pub fn Coordinator.next_step(edit self, goal: Goal) -> Step {
 }
 
 fn Coordinator.plan(self, goal: Goal) -> Step {
-  // A step needs a ready quorum and ready newcomers, and waits for nobody else.
+  // A step needs a ready quorum and steady newcomers, and waits for nobody else.
   claim (result is :propose(_))
     == (@is_settled()
       and @configuration.next_toward(goal) is some(next)
       and @keeps_its_vote(@leader, next)
-      and @is_ready_for(next))
+      and @is_ready_for(next)
+      and every id in next.voters { @configuration.is_voter(id) or @has_had_its_steady_time(id) })
 
   claim if @configuration.next_toward(goal) returns next {
     (result is :hand_over(_))
@@ -338,8 +367,11 @@ fn Coordinator.plan(self, goal: Goal) -> Step {
         and @is_ready_for(@configuration))
   }
 
-  // A group whose voters are in good shape is never kept waiting, whatever its read replicas do.
-  claim if @is_settled() and @voters_are_ready(goal) { result is not :wait(_) }
+  // A group whose voters are in good shape is never kept waiting, whatever its read replicas do,
+  // except to wait out a steady time.
+  claim if @is_settled() and @voters_are_ready(goal) and result is :wait(reason) {
+    @timing is not none and reason is :not_steady(_, _)
+  }
 
   // Of the fit members that keep their votes, none would be a better successor.
   claim if result is :hand_over(id) and @configuration.next_toward(goal) returns next {
@@ -367,6 +399,7 @@ fn Coordinator.plan(self, goal: Goal) -> Step {
     proof more_is_a_quorum(next, ready, @healthy)
     prove if @voters_are_ready(goal) { next.has_quorum(ready) } by { all_are_a_quorum(next, ready) }
     if obstacle(@configuration, next, @healthy, ready) is some(reason) { return :wait(reason) }
+    if @wait_until_steady(next) is some(reason) { return :wait(reason) }
     return :propose(next)
   }
 
@@ -485,6 +518,14 @@ pub spec fn Coordinator.bears_out(self, reason: Reason, goal: Goal) -> Bool {
         and @healthy.has(id)
         and not @is_caught_up(id)
     }
+    :not_steady(ids, until) => @timing is some(timing)
+      and (every id: Id {
+        ids.has(id) == (@is_due_a_vote(id, goal) and not @has_had_its_steady_time(id))
+      })
+      and (every id in ids {
+        @ready().has(id) and @last_break(id) + timing.steady_time <= until
+      })
+      and any id in ids { @last_break(id) + timing.steady_time == until }
   }
 }
 

@@ -9,14 +9,14 @@ import ./coordinator
 import ./timing
 import ./waiting
 
-pub type Span = timing.Span
-
 pub type Id = configuration.Id
 pub type Index = configuration.Index
 pub type Configuration = configuration.Configuration
 pub type Goal = configuration.Goal
 pub type Invalid = configuration.Invalid
 pub type Time = timing.Time
+pub type Span = timing.Span
+pub type Deadline = timing.Deadline
 pub type Timing = timing.Timing
 pub type Setting = timing.Setting
 pub type InvalidTiming = timing.InvalidTiming

@@ -1,6 +1,7 @@
 // Why a group can't take its next step yet.
 
 import ./configuration { Configuration, Id, Index, listed }
+import ./timing { Deadline }
 
 pub type Reason =
   // The leader hasn't committed an entry of its own. Until it has, a change that an earlier leader
@@ -19,6 +20,9 @@ pub type Reason =
   | unhealthy_learners(Set<Id>)
   // These members are healthy, and too far behind to get a vote or to make up a quorum.
   | catching_up(Set<Id>)
+  // These newcomers haven't been healthy and caught up for the steady time. All of them will have
+  // been at this time, unless one has a break.
+  | not_steady(Set<Id>, until: Deadline)
 
 pub Reason is Shown {
   fn text(self) -> Text {
@@ -31,6 +35,7 @@ pub Reason is Shown {
         "no healthy majority of {listed(voters)} (not healthy: {listed(unhealthy)})"
       :unhealthy_learners(ids) => "waiting for {listed(ids)} to be healthy"
       :catching_up(ids) => "waiting for {listed(ids)} to catch up"
+      :not_steady(ids, until) => "waiting until {until} for {listed(ids)} to be steady"
     }
   }
 }

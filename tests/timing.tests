@@ -4,6 +4,8 @@ import membership { Configuration, Coordinator, Goal, Id, Index, Step, Time, Tim
 
 fn trio_and_learner() -> Configuration { Configuration(["a", "b", "c"], ["d"]) }
 fn as_it_is() -> Goal { Goal(["a", "b", "c"], ["d"]) }
+fn without_c() -> Goal { Goal(["a", "b", "d"]) }
+fn c_leaving() -> Configuration { Configuration(["a", "b", "d"], outgoing: ["a", "b", "c"]) }
 
 fn ids(names: Str) -> Set<Id> { Set.of(names.words().map(name => copy name)) }
 
@@ -21,6 +23,27 @@ fn report(edit coordinator: Coordinator, now: Time, names: Str = "b c d", index:
     coordinator.report_progress(id, index)
   }
 }
+
+// Reports and asks at every 1,000 in a range, and expects the same step each time.
+fn expect_throughout(
+  edit coordinator: Coordinator,
+  from: Time,
+  to: Time,
+  goal: Goal,
+  step: Step,
+  index: Index = 41,
+) {
+  for now in from..=to by 1000 {
+    report(edit coordinator, now, index: index)
+    expect coordinator.next_step(goal) == step
+  }
+}
+
+fn expect_at(edit coordinator: Coordinator, now: Time, goal: Goal, step: Step, index: Index = 41) {
+  expect_throughout(edit coordinator, now, now, goal, step, index)
+}
+
+fn d_is_steady_at(time: Time) -> Step { :wait(:not_steady(ids("d"), time)) }
 
 test "a member that's silent is unhealthy, though its progress is reported" {
   var coordinator = leading(trio_and_learner())
@@ -62,4 +85,82 @@ test "a coordinator without timing ignores the time" {
   report(edit coordinator, 0)
   coordinator.report_time(1_000_000)
   expect coordinator.next_step(as_it_is()) == :done
+  expect coordinator.next_step(without_c()) == :propose(c_leaving())
+}
+
+test "a learner gets its vote after the steady time, and time never ends the proposal" {
+  var coordinator = leading(trio_and_learner())
+  expect_throughout(edit coordinator, 0, 9000, without_c(), d_is_steady_at(10_000))
+  expect_at(edit coordinator, 9999, without_c(), d_is_steady_at(10_000))
+  expect_at(edit coordinator, 10_000, without_c(), :propose(c_leaving()))
+  expect_throughout(edit coordinator, 11_000, 10_000_000, without_c(), :wait(:uncommitted_change))
+}
+
+test "being unhealthy for no time at all is a break" {
+  var coordinator = leading(trio_and_learner())
+  expect_throughout(edit coordinator, 0, 4000, without_c(), d_is_steady_at(10_000))
+  coordinator.report_health("d", false)
+  coordinator.report_health("d", true)
+  expect_throughout(edit coordinator, 4000, 13_000, without_c(), d_is_steady_at(14_000))
+  expect_at(edit coordinator, 14_000, without_c(), :propose(c_leaving()))
+}
+
+test "reporting the commit index before progress isn't a break" {
+  var coordinator = leading(trio_and_learner())
+  expect_throughout(edit coordinator, 0, 3000, without_c(), d_is_steady_at(10_000))
+  expect_throughout(edit coordinator, 4000, 9000, without_c(), d_is_steady_at(10_000), index: 500)
+  expect_at(edit coordinator, 10_000, without_c(), :propose(c_leaving()), index: 500)
+}
+
+test "being behind while the time moves on is a break" {
+  var coordinator = leading(trio_and_learner())
+  expect_throughout(edit coordinator, 0, 3000, without_c(), d_is_steady_at(10_000))
+  report(edit coordinator, 4000, "b c", index: 500)
+  coordinator.report_health("d", true)
+  expect coordinator.next_step(without_c()) == :wait(:catching_up(ids("d")))
+  expect_throughout(edit coordinator, 5000, 14_000, without_c(), d_is_steady_at(15_000), index: 500)
+  expect_at(edit coordinator, 15_000, without_c(), :propose(c_leaving()), index: 500)
+}
+
+test "a silence is a break, even if the next report comes just as it ends" {
+  var coordinator = leading(trio_and_learner())
+  expect_at(edit coordinator, 0, without_c(), d_is_steady_at(10_000))
+  expect_at(edit coordinator, 1999, without_c(), d_is_steady_at(10_000))
+  expect_at(edit coordinator, 3999, without_c(), d_is_steady_at(13_999))
+  expect_at(edit coordinator, 50_000, without_c(), d_is_steady_at(60_000))
+}
+
+test "the reason names the newcomers that aren't steady, and when the last will be" {
+  goal = Goal(["a", "d", "e"], ["r"])
+  var coordinator = leading(Configuration(["a"], ["d", "e", "r"]), Timing(silence: 60_000))
+  report(edit coordinator, 0, "e")
+  report(edit coordinator, 3000, "d r")
+  expect coordinator.next_step(goal) == :wait(:not_steady(ids("d e"), 13_000))
+  coordinator.report_time(10_000)
+  expect coordinator.next_step(goal) == d_is_steady_at(13_000)
+}
+
+test "steady time counts from when a member becomes a learner, and lasts while it stays one" {
+  goal = Goal(["a", "b", "d"], ["r"])
+  var coordinator = leading(Configuration(["a", "b", "c"]), Timing(silence: 60_000))
+  expect_at(edit coordinator, 0, without_c(), :propose(trio_and_learner()))
+  report(edit coordinator, 1000, index: 42)
+  coordinator.report_time(2000)
+  coordinator.report_committed(trio_and_learner(), 42)
+
+  with_replica = Configuration(["a", "b", "c"], ["d", "r"])
+  expect_at(edit coordinator, 5000, goal, :propose(with_replica), index: 42)
+  coordinator.report_committed(with_replica, 43)
+  expect_at(edit coordinator, 5000, goal, d_is_steady_at(12_000), index: 43)
+}
+
+test "a learner that's dropped and added again starts again, though no time has passed" {
+  trio = Configuration(["a", "b", "c"])
+  var coordinator = leading(trio_and_learner())
+  expect_throughout(edit coordinator, 0, 10_000, as_it_is(), :done)
+  expect coordinator.next_step(Goal(["a", "b", "c"])) == :propose(trio)
+  coordinator.report_committed(trio, 42)
+  expect_at(edit coordinator, 10_000, without_c(), :propose(trio_and_learner()), index: 42)
+  coordinator.report_committed(trio_and_learner(), 43)
+  expect_at(edit coordinator, 10_000, without_c(), d_is_steady_at(20_000), index: 43)
 }
