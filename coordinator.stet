@@ -6,7 +6,7 @@ import ./configuration {
   Configuration, Goal, Id, Index, all_are_a_quorum, is_at, more_is_a_quorum, shares_a_set,
 }
 import ./timing { Deadline, Time, Timing, end_of }
-import ./waiting { Reason, is_a_set_of, lacks_majority, obstacle }
+import ./waiting { Reason, Standing, is_a_set_of, lacks_majority, obstacle }
 
 const default_max_lag = 100
 
@@ -63,6 +63,8 @@ pub unique type Coordinator {
   heard_at: Map<Id, Time>,
   // When each learner's time without a break began. For one that isn't here, it begins now at best.
   unbroken_since: Map<Id, Time>,
+  // The learners that were due a vote at the last asking, and when their patience started.
+  due_since: Map<Id, Time>,
 }
   claim @term_start >= 1
   claim every id: Id { 0 <= (@last_failures.get(id) else 0) <= @failed_handoffs }
@@ -83,6 +85,7 @@ pub unique type Coordinator {
   claim every method except [report_health, report_time, report_committed] {
     identical(@unbroken_since, old @unbroken_since)
   }
+  claim every method except [next_step, note_who_is_due] { identical(@due_since, old @due_since) }
   claim every method except [report_progress] { identical(@progress, old @progress) }
   claim every method except [report_commit_index, report_committed] {
     @commit_index == old @commit_index
@@ -145,6 +148,7 @@ pub fn Coordinator.new(
     now: 0,
     heard_at: Map(),
     unbroken_since: Map(),
+    due_since: Map(),
   }
 }
 
@@ -341,7 +345,16 @@ pub fn Coordinator.next_step(edit self, goal: Goal) -> Step {
       and goal.voters.has(@leader)
       and @configuration.has_quorum((old self).ready()))
 
+  // Every asking starts the patience of a learner that's due a vote, and forgets anyone else's.
+  claim if @timing is not none {
+    every id: Id {
+      @due_since.get(id)
+        == if @is_due_a_vote(id, goal) { some((old self).patience_start(id)) } else { none }
+    }
+  }
+
   step = @plan(goal)
+  @note_who_is_due(goal)
   match step {
     :propose(next) => @state = :proposed(next, after: @commit_index)
     :hand_over(id) => @state = :handing_over(id)
@@ -370,8 +383,14 @@ fn Coordinator.plan(self, goal: Goal) -> Step {
   // A group whose voters are in good shape is never kept waiting, whatever its read replicas do,
   // except to wait out a steady time.
   claim if @is_settled() and @voters_are_ready(goal) and result is :wait(reason) {
-    @timing is not none and reason is :not_steady(_, _)
+    @timing is not none and reason is :not_steady(_, _) | :overdue(_)
   }
+
+  // An overdue learner comes before every other reason about members, but the voters' own majority.
+  claim (result is :wait(:overdue(_)))
+    == (@is_settled()
+      and @configuration.has_quorum(@healthy)
+      and any id: Id { @is_overdue(id, goal) })
 
   // Of the fit members that keep their votes, none would be a better successor.
   claim if result is :hand_over(id) and @configuration.next_toward(goal) returns next {
@@ -398,6 +417,7 @@ fn Coordinator.plan(self, goal: Goal) -> Step {
   if lasting.has(@leader) and @configuration.next_toward(goal) is some(next) {
     proof more_is_a_quorum(next, ready, @healthy)
     prove if @voters_are_ready(goal) { next.has_quorum(ready) } by { all_are_a_quorum(next, ready) }
+    if @overdue_warning(next) is some(reason) { return :wait(reason) }
     if obstacle(@configuration, next, @healthy, ready) is some(reason) { return :wait(reason) }
     if @wait_until_steady(next) is some(reason) { return :wait(reason) }
     return :propose(next)
@@ -526,6 +546,12 @@ pub spec fn Coordinator.bears_out(self, reason: Reason, goal: Goal) -> Bool {
         @ready().has(id) and @last_break(id) + timing.steady_time <= until
       })
       and any id in ids { @last_break(id) + timing.steady_time == until }
+    :overdue(learners) => learners.size > 0
+      and (every id: Id { learners.has(id) == @is_overdue(id, goal) })
+      and every id, standing in learners {
+        standing.is_healthy == @healthy.has(id)
+          and standing.entries_behind == max(@commit_index - (@progress.get(id) else 0), 0)
+      }
   }
 }
 

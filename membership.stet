@@ -21,5 +21,6 @@ pub type Timing = timing.Timing
 pub type Setting = timing.Setting
 pub type InvalidTiming = timing.InvalidTiming
 pub type Reason = waiting.Reason
+pub type Standing = waiting.Standing
 pub type Step = coordinator.Step
 pub type Coordinator = coordinator.Coordinator

@@ -87,6 +87,39 @@ fn Coordinator.wait_until_steady(self, next: Configuration) -> Reason? {
   :not_steady(unsteady, until)
 }
 
+fn Coordinator.note_who_is_due(edit self, goal: Goal) {
+  if @timing is none { return }
+
+  var due_since = Map<Id, Time>()
+  for id in @configuration.learners {
+    if goal.voters.has(id) { due_since[id] = @patience_start(id) }
+  }
+
+  @due_since = due_since
+}
+
+// When a learner's patience started. If it hasn't, that's at this asking.
+internal fn Coordinator.patience_start(self, id: Str) -> Time { @due_since.get(id) else @now }
+
+// The reason that names the next configuration's overdue newcomers, if it has any. Voters that have
+// no healthy majority are more urgent, so there's no warning then.
+fn Coordinator.overdue_warning(self, next: Configuration) -> Reason? {
+  timing = try @timing
+  if not @configuration.has_quorum(@healthy) { return none }
+
+  var overdue = Map<Id, Standing>()
+  for id in @unsteady_newcomers(next, timing) {
+    if @now >= end_of(@patience_start(id), timing.patience) { overdue[id] = @standing(id) }
+  }
+
+  if overdue.is_empty() { none } else { :overdue(overdue) }
+}
+
+fn Coordinator.standing(self, id: Str) -> Standing {
+  held = @progress.get(id) else 0
+  Standing { is_healthy: @healthy.has(id), entries_behind: max(@commit_index - held, 0) }
+}
+
 // The member isn't the leader, and hasn't been reported healthy within the silence before a time.
 pub spec fn Coordinator.is_silent_at(self, id: Str, time: Time) -> Bool {
   @timing is some(timing)
@@ -101,4 +134,20 @@ pub spec fn Coordinator.is_ready_learner(self, id: Str) -> Bool {
 // The whole steady time has passed since the learner's last break, or there's no timing.
 pub spec fn Coordinator.has_had_its_steady_time(self, id: Str) -> Bool {
   if @timing is some(timing) { @now - @last_break(id) >= timing.steady_time } else { true }
+}
+
+// The learner's patience is over, the joint stage is next, and it isn't steady.
+pub spec fn Coordinator.is_overdue(self, id: Str, goal: Goal) -> Bool {
+  @timing is some(timing)
+    and @is_due_a_vote(id, goal)
+    and @now - @patience_start(id) >= timing.patience
+    and @joint_stage_is_next(goal)
+    and not (@is_ready_learner(id) and @has_had_its_steady_time(id))
+}
+
+// There's no joint stage to end, handoff to make, or learner to add or drop before it.
+pub spec fn Coordinator.joint_stage_is_next(self, goal: Goal) -> Bool {
+  @configuration.voters.has(@leader)
+    and @configuration.next_toward(goal) is some(next)
+    and next.outgoing.size > 0
 }

@@ -23,6 +23,19 @@ pub type Reason =
   // These newcomers haven't been healthy and caught up for the steady time. All of them will have
   // been at this time, unless one has a break.
   | not_steady(Set<Id>, until: Deadline)
+  // These newcomers have been due a vote for the whole patience, and aren't steady. It's only a
+  // warning, and each still gets its vote if it becomes steady.
+  | overdue(Map<Id, Standing>)
+
+// How an overdue learner is doing. `entries_behind` is counted from the commit index.
+pub data Standing { is_healthy: Bool, entries_behind: Index }
+
+pub Standing is Shown {
+  fn text(self) -> Text {
+    health = if @is_healthy { "healthy" } else { "not healthy" }
+    "{health}, {@entries_behind} {if @entries_behind == 1 { "entry" } else { "entries" }} behind"
+  }
+}
 
 pub Reason is Shown {
   fn text(self) -> Text {
@@ -36,6 +49,10 @@ pub Reason is Shown {
       :unhealthy_learners(ids) => "waiting for {listed(ids)} to be healthy"
       :catching_up(ids) => "waiting for {listed(ids)} to catch up"
       :not_steady(ids, until) => "waiting until {until} for {listed(ids)} to be steady"
+      :overdue(learners) => {
+        described = learners.keys().sorted().map(id => "{id} ({learners[id]})")
+        "overdue for a vote: {described.join(", ")}"
+      }
     }
   }
 }

@@ -47,6 +47,14 @@ test "a reason says what it's about" {
   expect "{Reason.unexpected_change(7)}" == "stopped by an unexpected configuration at entry 7"
 }
 
+test "a warning says how each overdue learner is doing" {
+  var learners = Map<Id, Standing>()
+  learners["e"] = Standing { is_healthy: false, entries_behind: 1 }
+  learners["d"] = Standing { is_healthy: true, entries_behind: 5000 }
+  expect "{Reason.overdue(learners)}"
+    == "overdue for a vote: d (healthy, 5000 entries behind), e (not healthy, 1 entry behind)"
+}
+
 test "mending the members that the reasons name always clears the way" {
   var healthy = Set<Id>(), ready = Set<Id>()
   for id in ["a", "b", "c", "d", "e"] {

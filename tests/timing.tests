@@ -1,6 +1,6 @@
 // A coordinator that keeps time, as its user sees it.
 
-import membership { Configuration, Coordinator, Goal, Id, Index, Step, Time, Timing }
+import membership { Configuration, Coordinator, Goal, Id, Index, Standing, Step, Time, Timing }
 
 fn trio_and_learner() -> Configuration { Configuration(["a", "b", "c"], ["d"]) }
 fn as_it_is() -> Goal { Goal(["a", "b", "c"], ["d"]) }
@@ -44,6 +44,10 @@ fn expect_at(edit coordinator: Coordinator, now: Time, goal: Goal, step: Step, i
 }
 
 fn d_is_steady_at(time: Time) -> Step { :wait(:not_steady(ids("d"), time)) }
+
+fn d_is_overdue(is_healthy: Bool, entries_behind: Index) -> Step {
+  :wait(:overdue(Map.of_pairs([("d", Standing { is_healthy, entries_behind })])))
+}
 
 test "a member that's silent is unhealthy, though its progress is reported" {
   var coordinator = leading(trio_and_learner())
@@ -163,4 +167,75 @@ test "a learner that's dropped and added again starts again, though no time has 
   expect_at(edit coordinator, 10_000, without_c(), :propose(trio_and_learner()), index: 42)
   coordinator.report_committed(trio_and_learner(), 43)
   expect_at(edit coordinator, 10_000, without_c(), d_is_steady_at(20_000), index: 43)
+}
+
+test "steady time counts whatever the goal, and patience only once a vote is due" {
+  var coordinator = leading(trio_and_learner())
+  expect_throughout(edit coordinator, 0, 699_000, as_it_is(), :done)
+  report(edit coordinator, 700_000)
+  if each(true, false) {
+    expect coordinator.next_step(without_c()) == :propose(c_leaving())
+  } else {
+    coordinator.report_health("d", false)
+    expect coordinator.next_step(without_c()) == :wait(:unhealthy_learners(ids("d")))
+  }
+}
+
+test "a learner that doesn't catch up is overdue, and still gets its vote once it's steady" {
+  var coordinator = leading(trio_and_learner())
+  for now in 0..=600_000 by 1000 {
+    report(edit coordinator, now, "b c", index: 5041)
+    coordinator.report_health("d", true)
+    coordinator.report_progress("d", 41)
+    expect coordinator.next_step(without_c())
+      == if now < 600_000 { :wait(:catching_up(ids("d"))) } else { d_is_overdue(true, 5000) }
+  }
+
+  expect_throughout(edit coordinator, 601_000, 610_000, without_c(), d_is_overdue(true, 0), 5041)
+  expect_at(edit coordinator, 611_000, without_c(), :propose(c_leaving()), index: 5041)
+}
+
+// d was due a vote at time 0, and has never been heard from. Its patience has just ended.
+fn out_of_patience(latest: Configuration, goal: Goal) -> Coordinator {
+  var coordinator = leading(latest)
+  expect coordinator.next_step(goal) == :wait(:new_leader)
+  report(edit coordinator, 600_000, "b c")
+  coordinator
+}
+
+test "only the present voters' lack of a majority comes before an overdue learner" {
+  goal = Goal(["a", "d"])
+  var coordinator = out_of_patience(trio_and_learner(), goal)
+  expect coordinator.next_step(goal) == d_is_overdue(false, 41)
+  report(edit coordinator, 602_000, "")
+  expect coordinator.next_step(goal) == :wait(:no_quorum(ids("a b c"), ids("b c")))
+}
+
+test "a learner that's ahead of the commit index is 0 behind" {
+  var coordinator = out_of_patience(trio_and_learner(), without_c())
+  coordinator.report_progress("d", 50)
+  expect coordinator.next_step(without_c()) == d_is_overdue(false, 0)
+}
+
+test "patience is forgotten at an asking in which the learner isn't due a vote" {
+  var coordinator = out_of_patience(trio_and_learner(), without_c())
+  expect coordinator.next_step(as_it_is()) == :done
+  expect coordinator.next_step(without_c()) == :wait(:unhealthy_learners(ids("d")))
+  report(edit coordinator, 1_200_000, "b c")
+  expect coordinator.next_step(without_c()) == d_is_overdue(false, 41)
+}
+
+test "an overdue learner doesn't hold up adding another, which has its own patience" {
+  goal = Goal(["a", "d", "e"])
+  both = Configuration(["a", "b", "c"], ["d", "e"])
+  var coordinator = out_of_patience(trio_and_learner(), without_c())
+  expect coordinator.next_step(goal) == :propose(both)
+  coordinator.report_committed(both, 42)
+  expect coordinator.next_step(goal) == d_is_overdue(false, 42)
+}
+
+test "nobody is overdue while the leader has no vote, and so has to hand over" {
+  goal = Goal(["b", "c", "d"], ["a"])
+  var coordinator = out_of_patience(Configuration(["b", "c"], ["a", "d"]), goal)
+  expect coordinator.next_step(goal) == :hand_over("b")
 }
