@@ -27,6 +27,7 @@ fn main() {
   match coordinator.next_step(goal) {
     :propose(next) => Console.print("append to the log: {next}")
     :hand_over(id) => Console.print("transfer leadership to {id}")
+    :give_up(id) => Console.print("stop the transfer to {id}, and take writes again")
     :wait(reason) => Console.print("{reason}")
     :done => Console.print("confirm that a still leads, and shut c down")
   }

@@ -15,6 +15,9 @@ pub type Step =
   | propose(Configuration)
   // Stop taking writes, send this member the rest of the log, and tell it to start an election.
   | hand_over(Id)
+  // This member hasn't taken over within the handoff limit. Stop the handoff, and take writes
+  // again.
+  | give_up(Id)
   // Do nothing, and ask again after the next report.
   | wait(Reason)
   // The goal is committed. Members that it leaves out can be shut down, once the log has confirmed
@@ -26,6 +29,7 @@ pub Step is Shown {
     match self {
       :propose(next) => "propose {next}"
       :hand_over(id) => "hand over to {id}"
+      :give_up(id) => "give up the handoff to {id}, and take writes again"
       :wait(reason) => "{reason}"
       :done => "done"
     }
@@ -36,7 +40,7 @@ type State =
   | idle
   // `after` was the commit index when this was proposed, so its entry has to be a later one.
   | proposed(Configuration, after: Index)
-  | handing_over(Id)
+  | handing_over(Id, since: Time)
   | stopped(Index)
 
 // A leader makes one of these when it's elected, and drops it when it steps down. It can't be
@@ -56,9 +60,9 @@ pub unique type Coordinator {
   last_failures: Map<Id, Int>,
   state: State,
   // Without timing, the fields after this one aren't used.
-  timing: Timing?,
+  internal readonly timing: Timing?,
   // The latest time reported.
-  now: Time,
+  internal readonly now: Time,
   // When each member was last reported healthy.
   heard_at: Map<Id, Time>,
   // When each learner's time without a break began. For one that isn't here, it begins now at best.
@@ -90,8 +94,8 @@ pub unique type Coordinator {
   claim every method except [report_commit_index, report_committed] {
     @commit_index == old @commit_index
   }
-  claim every method except [report_handoff_failed] {
-    identical(@last_failures, old @last_failures)
+  claim every method except [report_handoff_failed, next_step] {
+    identical(@last_failures, old @last_failures) and @failed_handoffs == old @failed_handoffs
   }
   claim every method except [report_committed] {
     identical(@configuration, old @configuration) and @configured_at == old @configured_at
@@ -100,9 +104,9 @@ pub unique type Coordinator {
   claim every method except [report_committed, report_not_appended] {
     if old @state is :proposed(_, _) { identical(@state, old @state) }
   }
-  // A handoff is under way until it fails, or the coordinator stops.
-  claim every method except [report_committed, report_handoff_failed] {
-    if old @state is :handing_over(_) { identical(@state, old @state) }
+  // A handoff is under way until it fails or is given up, or the coordinator stops.
+  claim every method except [report_committed, report_handoff_failed, next_step] {
+    if old @state is :handing_over(_, _) { identical(@state, old @state) }
   }
   // No other report holds up a coordinator that's idle.
   claim every method except [report_committed, next_step] {
@@ -253,17 +257,19 @@ pub fn Coordinator.report_not_appended(edit self) {
 // Reports that the leader has given up on a handoff, usually after an election timeout. The next
 // one goes to another member, if there's one that's fit for it.
 pub fn Coordinator.report_handoff_failed(edit self) {
-  claim if old @state is :handing_over(_) { @state is :idle } else { identical(@state, old @state) }
-
-  // The successor goes to the back of the line, and everyone else keeps their place.
-  claim every other: Id {
-    if not (old self).is_handing_over_to(other) {
-      @last_failure(other) == (old self).last_failure(other)
-        and if old @state is :handing_over(id) { @last_failure(other) < @last_failure(id) }
-    }
+  claim if old @state is :handing_over(_, _) {
+    @state is :idle
+  } else {
+    identical(@state, old @state)
   }
 
-  :handing_over(id) = @state else return
+  claim if old @state is :handing_over(id, _) {
+    @has_one_more_failure(old self, id)
+  } else {
+    identical(self, old self)
+  }
+
+  :handing_over(id, _) = @state else return
   @failed_handoffs += 1
   @last_failures[id] = @failed_handoffs
   @state = :idle
@@ -300,15 +306,22 @@ pub fn Coordinator.next_step(edit self, goal: Goal) -> Step {
   claim identical(result, (old self).plan(goal))
 
   // One step at a time.
-  claim if result is not :wait(_) { (old self).is_settled() }
+  claim if result is not :wait(_) | :give_up(_) { (old self).is_settled() }
   claim if result is :propose(next) { @is_proposing(next, @commit_index) }
-  claim if result is :hand_over(id) { @is_handing_over_to(id) }
+  claim if result is :hand_over(id) { @is_handing_over_since(id, @now) }
   claim if result is :wait(_) | :done { identical(@state, old @state) }
+
+  // Giving up counts as the handoff's failure, and no other step does.
+  claim if result is :give_up(id) {
+    @state is :idle and @has_one_more_failure(old self, id)
+  } else {
+    identical(@last_failures, old @last_failures) and @failed_handoffs == old @failed_handoffs
+  }
 
   claim if result is :propose(next) { @configuration.next_toward(goal) == next }
 
-  // A leader without a healthy quorum may have been replaced, so it only ever says to wait.
-  claim if result is not :wait(_) { @configuration.has_quorum(@healthy) }
+  // A leader without a healthy quorum may have been replaced, so it only says to wait or give up.
+  claim if result is not :wait(_) | :give_up(_) { @configuration.has_quorum(@healthy) }
 
   // The healthy members could commit a proposal.
   claim if result is :propose(next) { next.has_quorum(@healthy) }
@@ -357,7 +370,8 @@ pub fn Coordinator.next_step(edit self, goal: Goal) -> Step {
   @note_who_is_due(goal)
   match step {
     :propose(next) => @state = :proposed(next, after: @commit_index)
-    :hand_over(id) => @state = :handing_over(id)
+    :hand_over(id) => @state = :handing_over(id, since: @now)
+    :give_up(_) => @report_handoff_failed()
     :wait(_) | :done => {}
   }
 
@@ -401,9 +415,14 @@ fn Coordinator.plan(self, goal: Goal) -> Step {
     }
   }
 
+  // A handoff is given up as soon as it has lasted the limit, whoever is healthy.
+  claim (result is :give_up(_)) == @handoff_has_run_out()
+  claim if result is :give_up(id) { @is_handing_over_to(id) }
+
   claim if result is :wait(reason) { @bears_out(reason, goal) }
   claim if @has_stopped() { result is :wait(:unexpected_change(_)) }
 
+  if @late_successor() is some(id) { return :give_up(id) }
   if @unfinished_business() is some(reason) { return :wait(reason) }
 
   // A departing leader stays until the joint stage, in which any of the new voters can be elected.
@@ -455,7 +474,7 @@ fn Coordinator.unfinished_business(self) -> Reason? {
   match @state {
     :stopped(index) => :unexpected_change(index)
     :proposed(_, _) => :uncommitted_change
-    :handing_over(id) => :handing_over(id)
+    :handing_over(id, _) => :handing_over(id)
     :idle if @commit_index < @term_start => :new_leader
     :idle if @commit_index < @configured_at => :uncommitted_change
     :idle => none
@@ -508,11 +527,25 @@ pub spec fn Coordinator.awaits(self, committed: Configuration, index: Index) -> 
 }
 
 pub spec fn Coordinator.is_handing_over_to(self, id: Str) -> Bool {
-  @state is :handing_over(successor) and successor == id
+  @state is :handing_over(successor, _) and successor == id
+}
+
+pub spec fn Coordinator.is_handing_over_since(self, id: Str, time: Time) -> Bool {
+  @state is :handing_over(successor, since) and successor == id and since == time
 }
 
 // The number of the last handoff to this member that failed, or 0 if none has.
 pub spec fn Coordinator.last_failure(self, id: Str) -> Int { @last_failures.get(id) else 0 }
+
+// Since `before`, one handoff has failed. Its successor went to the back of the line, and everyone
+// else kept their place.
+pub spec fn Coordinator.has_one_more_failure(self, before: Coordinator, id: Str) -> Bool {
+  @failed_handoffs == before.failed_handoffs + 1 and every other: Id {
+    other == id
+      or (@last_failure(other) == before.last_failure(other)
+        and @last_failure(other) < @last_failure(id))
+  }
+}
 
 pub spec fn Coordinator.has_stopped(self) -> Bool { @state is :stopped(_) }
 

@@ -1,7 +1,8 @@
 // Rules about several calls. This file is only here for its proofs, and users can't import it.
 
 import ./configuration { Configuration, Goal, Id, Index, is_at, quorums_overlap }
-import ./coordinator { Coordinator }
+import ./coordinator { Coordinator, Step }
+import ./timing { Time }
 
 // No step lets two separate parts of the group each have a quorum, one that has heard of the step
 // and one that hasn't.
@@ -16,6 +17,7 @@ pub fn can_split(edit coordinator: Coordinator, goal: Goal, one: Set<Id>, other:
 
 // Every call on a coordinator.
 pub type Call =
+  | time(Time)
   | health(Id, Bool)
   | progress(Id, Index)
   | commit_index(Index)
@@ -24,19 +26,25 @@ pub type Call =
   | handoff_failed
   | next_step(Goal)
 
-// Makes a call, and returns whether it was answered with anything but a wait.
-fn gets_a_step(edit coordinator: Coordinator, call: Call) -> Bool {
+// Makes a call, and returns its answer if it has one.
+fn make(edit coordinator: Coordinator, call: Call) -> Step? {
   match call {
+    :time(now) => coordinator.report_time(now)
     :health(id, is_healthy) => coordinator.report_health(id, is_healthy)
     :progress(id, index) => coordinator.report_progress(id, index)
     :commit_index(index) => coordinator.report_commit_index(index)
     :committed(configuration, index) => coordinator.report_committed(configuration, index)
     :not_appended => coordinator.report_not_appended()
     :handoff_failed => coordinator.report_handoff_failed()
-    :next_step(goal) => return coordinator.next_step(goal) is not :wait(_)
+    :next_step(goal) => return coordinator.next_step(goal)
   }
 
-  false
+  none
+}
+
+// Makes a call, and returns whether it was answered with anything but a wait.
+fn gets_a_step(edit coordinator: Coordinator, call: Call) -> Bool {
+  make(edit coordinator, call) is some(step) and step is not :wait(_)
 }
 
 // Whatever else happens after a proposal, there's no further step until it's reported refused, or
@@ -60,16 +68,23 @@ pub fn can_overtake_a_change(edit coordinator: Coordinator, goal: Goal, calls: [
   false
 }
 
-// Whatever else happens after a handoff begins, there's no further step until it's reported failed.
+// Whatever else happens after a handoff begins, there's no further step until it's reported failed,
+// except that with timing it's given up once it has lasted the limit.
 pub fn can_overtake_a_handoff(edit coordinator: Coordinator, goal: Goal, calls: [Call]) -> Bool {
   claim not result
 
+  began_at = coordinator.now
   :hand_over(successor) = coordinator.next_step(goal) else return false
   for call in calls {
-    invariant coordinator.is_handing_over_to(successor) or coordinator.has_stopped()
+    invariant coordinator.is_handing_over_since(successor, began_at) or coordinator.has_stopped()
 
     if call is :handoff_failed { return false }
-    if gets_a_step(edit coordinator, call) { return true }
+    step = make(edit coordinator, call) else continue
+    if step is :give_up(id) and id == successor and coordinator.timing is some(timing) {
+      return i128(coordinator.now) - began_at < timing.handoff_limit
+    }
+
+    if step is not :wait(_) { return true }
   }
 
   false

@@ -120,6 +120,13 @@ fn Coordinator.standing(self, id: Str) -> Standing {
   Standing { is_healthy: @healthy.has(id), entries_behind: max(@commit_index - held, 0) }
 }
 
+// The successor, if the handoff has lasted its limit.
+fn Coordinator.late_successor(self) -> Id? {
+  timing = try @timing
+  :handing_over(id, since) = @state else return none
+  if @now >= end_of(since, timing.handoff_limit) { id } else { none }
+}
+
 // The member isn't the leader, and hasn't been reported healthy within the silence before a time.
 pub spec fn Coordinator.is_silent_at(self, id: Str, time: Time) -> Bool {
   @timing is some(timing)
@@ -150,4 +157,10 @@ pub spec fn Coordinator.joint_stage_is_next(self, goal: Goal) -> Bool {
   @configuration.voters.has(@leader)
     and @configuration.next_toward(goal) is some(next)
     and next.outgoing.size > 0
+}
+
+pub spec fn Coordinator.handoff_has_run_out(self) -> Bool {
+  @timing is some(timing)
+    and @state is :handing_over(_, since)
+    and @now - since >= timing.handoff_limit
 }

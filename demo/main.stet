@@ -31,7 +31,7 @@ fn drive(edit coordinator: Coordinator, edit cluster: Cluster, goal: Goal) -> St
     } else {
       coordinator.report_handoff_failed()
     }
-    :wait(_) | :done => {}
+    :give_up(_) | :wait(_) | :done => {}
   }
 
   step

@@ -323,6 +323,7 @@ fn Cluster.steer(edit self, leader: Str, goal: Goal, log_refuses: Bool = false) 
       @replicate(leader, successor, 1000)
       @send(leader, successor, :take_over)
     }
+    :give_up(_) => panic("these coordinators have no timing")
     :wait(reason) => expect reason is not :unexpected_change(_)
     :done => {
       @expect_done(leader, goal)

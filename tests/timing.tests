@@ -239,3 +239,42 @@ test "nobody is overdue while the leader has no vote, and so has to hand over" {
   var coordinator = out_of_patience(Configuration(["b", "c"], ["a", "d"]), goal)
   expect coordinator.next_step(goal) == :hand_over("b")
 }
+
+fn only_b_stays() -> Configuration { Configuration(["b"], outgoing: ["a", "b", "c"]) }
+
+// A handoff to b began at time 0.
+fn handing_over() -> Coordinator {
+  var coordinator = leading(only_b_stays())
+  expect_at(edit coordinator, 0, Goal(["b"]), :hand_over("b"))
+  coordinator
+}
+
+test "a handoff is given up once, when it has lasted the limit" {
+  var coordinator = handing_over()
+  expect_at(edit coordinator, 999, Goal(["b"]), :wait(:handing_over("b")))
+  expect_at(edit coordinator, 1000, Goal(["b"]), :give_up("b"))
+  expect coordinator.next_step(Goal(["b"])) is not :give_up(_)
+  expect "{Step.give_up("b")}" == "give up the handoff to b, and take writes again"
+}
+
+test "giving up needs no quorum" {
+  var coordinator = handing_over()
+  coordinator.report_time(2000)
+  expect coordinator.next_step(Goal(["b"])) == :give_up("b")
+  expect coordinator.next_step(Goal(["b"])) == :wait(:no_quorum(ids("a b c"), ids("b c")))
+}
+
+test "a successor that was given up goes to the back of the line" {
+  goal = Goal(["b", "c"])
+  var coordinator = leading(Configuration(["b", "c"], outgoing: ["a"]))
+  for turn, id in ["b", "c", "b"] {
+    expect_at(edit coordinator, turn * 100_000, goal, :hand_over(id))
+    expect_at(edit coordinator, turn * 100_000 + 1000, goal, :give_up(id))
+  }
+}
+
+test "time doesn't restart a coordinator that stopped during a handoff" {
+  var coordinator = handing_over()
+  coordinator.report_committed(trio_and_learner(), 41)
+  expect_throughout(edit coordinator, 0, 100_000, Goal(["b"]), :wait(:unexpected_change(41)))
+}
