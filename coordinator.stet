@@ -69,6 +69,8 @@ pub unique type Coordinator {
   unbroken_since: Map<Id, Time>,
   // The learners that were due a vote at the last asking, and when their patience started.
   due_since: Map<Id, Time>,
+  // When the latest handoff failed, if any has.
+  failed_at: Time,
 }
   claim @term_start >= 1
   claim every id: Id { 0 <= (@last_failures.get(id) else 0) <= @failed_handoffs }
@@ -94,9 +96,7 @@ pub unique type Coordinator {
   claim every method except [report_commit_index, report_committed] {
     @commit_index == old @commit_index
   }
-  claim every method except [report_handoff_failed, next_step] {
-    identical(@last_failures, old @last_failures) and @failed_handoffs == old @failed_handoffs
-  }
+  claim every method except [report_handoff_failed, next_step] { @has_the_same_failures(old self) }
   claim every method except [report_committed] {
     identical(@configuration, old @configuration) and @configured_at == old @configured_at
   }
@@ -153,6 +153,7 @@ pub fn Coordinator.new(
     heard_at: Map(),
     unbroken_since: Map(),
     due_since: Map(),
+    failed_at: 0,
   }
 }
 
@@ -255,7 +256,7 @@ pub fn Coordinator.report_not_appended(edit self) {
 }
 
 // Reports that the leader has given up on a handoff, usually after an election timeout. The next
-// one goes to another member, if there's one that's fit for it.
+// one goes to another member, if there's one that's fit for it. With timing, a rest comes first.
 pub fn Coordinator.report_handoff_failed(edit self) {
   claim if old @state is :handing_over(_, _) {
     @state is :idle
@@ -272,6 +273,7 @@ pub fn Coordinator.report_handoff_failed(edit self) {
   :handing_over(id, _) = @state else return
   @failed_handoffs += 1
   @last_failures[id] = @failed_handoffs
+  @failed_at = @now
   @state = :idle
 }
 
@@ -315,7 +317,7 @@ pub fn Coordinator.next_step(edit self, goal: Goal) -> Step {
   claim if result is :give_up(id) {
     @state is :idle and @has_one_more_failure(old self, id)
   } else {
-    identical(@last_failures, old @last_failures) and @failed_handoffs == old @failed_handoffs
+    @has_the_same_failures(old self)
   }
 
   claim if result is :propose(next) { @configuration.next_toward(goal) == next }
@@ -391,13 +393,14 @@ fn Coordinator.plan(self, goal: Goal) -> Step {
     (result is :hand_over(_))
       == (@is_settled()
         and not @keeps_its_vote(@leader, next else @configuration)
-        and @is_ready_for(@configuration))
+        and @is_ready_for(@configuration)
+        and not @is_resting())
   }
 
   // A group whose voters are in good shape is never kept waiting, whatever its read replicas do,
-  // except to wait out a steady time.
+  // except to wait out a steady time or a rest.
   claim if @is_settled() and @voters_are_ready(goal) and result is :wait(reason) {
-    @timing is not none and reason is :not_steady(_, _) | :overdue(_)
+    @timing is not none and reason is :not_steady(_, _) | :overdue(_) | :resting(_)
   }
 
   // An overdue learner comes before every other reason about members, but the voters' own majority.
@@ -448,6 +451,7 @@ fn Coordinator.plan(self, goal: Goal) -> Step {
   }
 
   if lasting.has(@leader) { return :done }
+  if @rest_ends_at() is some(until) { return :wait(:resting(until)) }
   :hand_over(@successor(lasting.intersection(ready), goal))
 }
 
@@ -537,14 +541,20 @@ pub spec fn Coordinator.is_handing_over_since(self, id: Str, time: Time) -> Bool
 // The number of the last handoff to this member that failed, or 0 if none has.
 pub spec fn Coordinator.last_failure(self, id: Str) -> Int { @last_failures.get(id) else 0 }
 
-// Since `before`, one handoff has failed. Its successor went to the back of the line, and everyone
-// else kept their place.
+// Since `before`, one handoff has failed, just now. Its successor went to the back of the line, and
+// everyone else kept their place.
 pub spec fn Coordinator.has_one_more_failure(self, before: Coordinator, id: Str) -> Bool {
-  @failed_handoffs == before.failed_handoffs + 1 and every other: Id {
+  @failed_handoffs == before.failed_handoffs + 1 and @failed_at == @now and every other: Id {
     other == id
       or (@last_failure(other) == before.last_failure(other)
         and @last_failure(other) < @last_failure(id))
   }
+}
+
+pub spec fn Coordinator.has_the_same_failures(self, before: Coordinator) -> Bool {
+  identical(@last_failures, before.last_failures)
+    and @failed_handoffs == before.failed_handoffs
+    and @failed_at == before.failed_at
 }
 
 pub spec fn Coordinator.has_stopped(self) -> Bool { @state is :stopped(_) }
@@ -579,6 +589,11 @@ pub spec fn Coordinator.bears_out(self, reason: Reason, goal: Goal) -> Bool {
         @ready().has(id) and @last_break(id) + timing.steady_time <= until
       })
       and any id in ids { @last_break(id) + timing.steady_time == until }
+    :resting(until) => @is_resting()
+      and @timing is some(timing)
+      and until == @failed_at + rest_after(@failed_handoffs, timing)
+      and @is_ready_for(@configuration)
+      and not @keeps_its_vote(@leader, @configuration.next_toward(goal) else @configuration)
     :overdue(learners) => learners.size > 0
       and (every id: Id { learners.has(id) == @is_overdue(id, goal) })
       and every id, standing in learners {

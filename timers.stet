@@ -127,6 +127,14 @@ fn Coordinator.late_successor(self) -> Id? {
   if @now >= end_of(since, timing.handoff_limit) { id } else { none }
 }
 
+// When the rest after a failed handoff ends, unless there's none under way.
+fn Coordinator.rest_ends_at(self) -> Deadline? {
+  timing = try @timing
+  if @failed_handoffs == 0 { return none }
+  until = timing.end_of_rest(@failed_at, @failed_handoffs)
+  if @now < until { until } else { none }
+}
+
 // The member isn't the leader, and hasn't been reported healthy within the silence before a time.
 pub spec fn Coordinator.is_silent_at(self, id: Str, time: Time) -> Bool {
   @timing is some(timing)
@@ -163,4 +171,16 @@ pub spec fn Coordinator.handoff_has_run_out(self) -> Bool {
   @timing is some(timing)
     and @state is :handing_over(_, since)
     and @now - since >= timing.handoff_limit
+}
+
+pub spec fn Coordinator.is_resting(self) -> Bool {
+  @timing is some(timing)
+    and @failed_handoffs > 0
+    and @now - @failed_at < rest_after(@failed_handoffs, timing)
+}
+
+// The rest doubles with each failure after the first, up to eight times the setting.
+pub spec fn rest_after(failures: Int, timing: Timing) -> Int {
+  if failures <= 1 { return timing.rest }
+  min(2 * rest_after(failures - 1, timing), 8 * timing.rest)
 }

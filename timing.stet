@@ -43,6 +43,18 @@ pub InvalidTiming is Shown {
   }
 }
 
+// When the rest after a failed handoff ends, given how many have failed, counting that one.
+internal fn Timing.end_of_rest(self, failed_at: Time, failures: Int) -> Deadline {
+  times = match failures {
+    ..=1 => 1
+    2 => 2
+    3 => 4
+    else => 8
+  }
+
+  i128(failed_at) + i128(@rest) * times
+}
+
 // Each setting is in milliseconds.
 pub fn Timing.new(
   silence: Int = 2_000,

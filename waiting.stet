@@ -26,6 +26,8 @@ pub type Reason =
   // These newcomers have been due a vote for the whole patience, and aren't steady. It's only a
   // warning, and each still gets its vote if it becomes steady.
   | overdue(Map<Id, Standing>)
+  // A handoff is next, and the rest after the last one that failed lasts until this time.
+  | resting(until: Deadline)
 
 // How an overdue learner is doing. `entries_behind` is counted from the commit index.
 pub data Standing { is_healthy: Bool, entries_behind: Index }
@@ -53,6 +55,7 @@ pub Reason is Shown {
         described = learners.keys().sorted().map(id => "{id} ({learners[id]})")
         "overdue for a vote: {described.join(", ")}"
       }
+      :resting(until) => "resting until {until} after a failed handoff"
     }
   }
 }

@@ -33,14 +33,12 @@ fn expect_throughout(
   step: Step,
   index: Index = 41,
 ) {
-  for now in from..=to by 1000 {
-    report(edit coordinator, now, index: index)
-    expect coordinator.next_step(goal) == step
-  }
+  for now in from..=to by 1000 { expect_at(edit coordinator, now, goal, step, index) }
 }
 
 fn expect_at(edit coordinator: Coordinator, now: Time, goal: Goal, step: Step, index: Index = 41) {
-  expect_throughout(edit coordinator, now, now, goal, step, index)
+  report(edit coordinator, now, index: index)
+  expect coordinator.next_step(goal) == step
 }
 
 fn d_is_steady_at(time: Time) -> Step { :wait(:not_steady(ids("d"), time)) }
@@ -253,7 +251,9 @@ test "a handoff is given up once, when it has lasted the limit" {
   var coordinator = handing_over()
   expect_at(edit coordinator, 999, Goal(["b"]), :wait(:handing_over("b")))
   expect_at(edit coordinator, 1000, Goal(["b"]), :give_up("b"))
-  expect coordinator.next_step(Goal(["b"])) is not :give_up(_)
+  expect coordinator.next_step(Goal(["b"])) == :wait(:resting(6000))
+  coordinator.report_handoff_failed()
+  expect coordinator.next_step(Goal(["b"])) == :wait(:resting(6000))
   expect "{Step.give_up("b")}" == "give up the handoff to b, and take writes again"
 }
 
@@ -277,4 +277,53 @@ test "time doesn't restart a coordinator that stopped during a handoff" {
   var coordinator = handing_over()
   coordinator.report_committed(trio_and_learner(), 41)
   expect_throughout(edit coordinator, 0, 100_000, Goal(["b"]), :wait(:unexpected_change(41)))
+}
+
+test "the rest doubles with each failure, up to eight times the setting" {
+  var coordinator = handing_over(), began = 0
+  for next in [6000, 17_000, 38_000, 79_000, 120_000] {
+    expect_at(edit coordinator, began + 1000, Goal(["b"]), :give_up("b"))
+    if began == 0 and each(false, true) { coordinator.report_handoff_failed() }
+    expect_throughout(edit coordinator, began + 1000, next - 1, Goal(["b"]), :wait(:resting(next)))
+    expect_at(edit coordinator, next - 1, Goal(["b"]), :wait(:resting(next)))
+    expect_at(edit coordinator, next, Goal(["b"]), :hand_over("b"))
+    began = next
+  }
+}
+
+test "a handoff that's reported failed starts a rest too, and isn't given up" {
+  failed_at = each(300, 1500)
+  var coordinator = handing_over()
+  coordinator.report_time(failed_at)
+  coordinator.report_handoff_failed()
+  expect_at(edit coordinator, 2000, Goal(["b"]), :wait(:resting(failed_at + 5000)))
+}
+
+test "a rest holds up no other step" {
+  trio = Configuration(["a", "b", "c"])
+  goal = Goal(["a", "b", "c"])
+  var coordinator = handing_over()
+  expect_at(edit coordinator, 1000, Goal(["b"]), :give_up("b"))
+  expect_at(edit coordinator, 2000, goal, :propose(trio))
+  coordinator.report_committed(trio, 42)
+  expect_at(edit coordinator, 3000, goal, :done, index: 42)
+}
+
+test "the earliest and latest times and the longest settings don't overflow" {
+  (first, last) = (Int.min_value(), Int.max_value())
+  timing = Timing(last, steady_time: last - 1, patience: last, handoff_limit: last, rest: last)
+  var promoting = leading(trio_and_learner(), timing, now: first)
+  expect_at(edit promoting, first, without_c(), d_is_steady_at(-2))
+  report(edit promoting, last)
+  expect promoting.next_step(without_c()) == d_is_overdue(true, 0)
+  expect promoting.next_step(as_it_is()) == :done
+  expect promoting.next_step(without_c()) == :wait(:not_steady(ids("d"), 2 * i128(last) - 1))
+
+  var handing = leading(only_b_stays(), timing, now: first)
+  expect_at(edit handing, first, Goal(["b"]), :hand_over("b"))
+  expect_at(edit handing, -1, Goal(["b"]), :give_up("b"))
+  expect_at(edit handing, last - 1, Goal(["b"]), :hand_over("b"))
+  expect_at(edit handing, last, Goal(["b"]), :wait(:handing_over("b")))
+  handing.report_handoff_failed()
+  expect handing.next_step(Goal(["b"])) == :wait(:resting(3 * i128(last)))
 }
