@@ -1,9 +1,9 @@
 // Runs the package inside a small Raft, through elections, partitions, crashes, wrong health
 // reports and changes of mind. A message may be lost, repeated, or delayed past later ones. The
 // log may refuse a proposal, a commit may be reported late or more than once, and a learner may
-// lose its disk.
+// lose its disk. The coordinators run both with timing and without.
 
-import membership { Configuration, Coordinator, Goal, Id, Index }
+import membership { Configuration, Coordinator, Goal, Id, Index, Time, Timing }
 import random
 
 const names: List<Id> = ["a", "b", "c", "d", "e", "f"]
@@ -45,6 +45,8 @@ type Node {
 
 type Cluster {
   nodes: Map<Id, Node>,
+  timing: Timing?,
+  now: Time = 0,
   in_flight: List<Message> = [],
   delayed: List<Message> = [],
   // What an onlooker sees: the committed entries, the latest term in which any was committed, and
@@ -60,14 +62,14 @@ type Cluster {
   taken: Map<Text, Int> = Map(),
 }
 
-fn Cluster.new() -> Cluster {
+fn Cluster.new(timing: Timing? = none) -> Cluster {
   first = Entry { term: 0, configuration: Configuration(["a", "b", "c"]) }
   var nodes = Map<Id, Node>()
   for at, id in names {
     nodes[id] = Node { log: if at < 3 { [first] } else { [] } }
   }
 
-  Cluster { nodes, committed: [first] }
+  Cluster { nodes, timing, committed: [first] }
 }
 
 fn latest(log: [Entry]) -> (Configuration, Index)? {
@@ -154,20 +156,45 @@ fn Cluster.count_vote(edit self, candidate: Str, voter: Str) {
   node.votes = none
   node.log.push(Entry { term: node.term })
   term_start = node.log.size
-  coordinator = coordinator_for(candidate, node.log, term_start)
+  coordinator = coordinator_for(candidate, node.log, term_start, @timing, @now)
   node.leadership = Leadership { coordinator, term_start }
 }
 
-fn coordinator_for(leader: Str, log: [Entry], term_start: Index) -> Coordinator {
+fn coordinator_for(
+  leader: Str,
+  log: [Entry],
+  term_start: Index,
+  timing: Timing?,
+  now: Time,
+) -> Coordinator {
   (configuration, configured_at) = latest(log) else panic("a leader has a configuration")
-  Coordinator(leader, configuration, configured_at, term_start, max_lag: 2)
+  if timing is some(settings) {
+    Coordinator.with_timing(
+      leader,
+      configuration,
+      configured_at,
+      term_start,
+      now,
+      settings,
+      max_lag: 2,
+    )
+  } else {
+    Coordinator(leader, configuration, configured_at, term_start, max_lag: 2)
+  }
+}
+
+fn Cluster.pass_time(edit self, span: Int) {
+  @now += span
+  for _, edit node in @nodes {
+    if edit node.leadership is some(leadership) { leadership.coordinator.report_time(@now) }
+  }
 }
 
 // Makes a new coordinator from the log during a term, perhaps with a change still uncommitted.
 fn Cluster.replace_coordinator(edit self, leader: Str) {
   edit node = @nodes[leader]
   edit leadership = node.leadership else return
-  leadership.coordinator = coordinator_for(leader, node.log, leadership.term_start)
+  leadership.coordinator = coordinator_for(leader, node.log, leadership.term_start, @timing, @now)
   leadership.applied = 0
   leadership.is_handing_over = false
   @taken.increment("new coordinator")
@@ -294,7 +321,7 @@ fn Cluster.steer(edit self, leader: Str, goal: Goal, log_refuses: Bool = false) 
 
   step = leadership.coordinator.next_step(goal)
   if step is not :wait(_) {
-    expect not leadership.is_handing_over
+    expect leadership.is_handing_over == (step is :give_up(_))
     expect leadership.term_start <= node.commit_index
   }
 
@@ -323,8 +350,17 @@ fn Cluster.steer(edit self, leader: Str, goal: Goal, log_refuses: Bool = false) 
       @replicate(leader, successor, 1000)
       @send(leader, successor, :take_over)
     }
-    :give_up(_) => panic("these coordinators have no timing")
-    :wait(reason) => expect reason is not :unexpected_change(_)
+    :give_up(_) => {
+      expect @timing is not none
+      leadership.is_handing_over = false
+      @taken.increment("give up")
+    }
+    :wait(reason) => {
+      expect reason is not :unexpected_change(_)
+      if reason is :not_steady(_, _) { @taken.increment("not steady") }
+      if reason is :overdue(_) { @taken.increment("overdue") }
+      if reason is :resting(_) { @taken.increment("resting") }
+    }
     :done => {
       @expect_done(leader, goal)
       return true
@@ -405,6 +441,7 @@ fn Cluster.suffer(edit self, edit rng: random.Rng) {
   for _ in 0..600 {
     if rng.below(15) == 0 { cut_off = names.filter(_ => rng.below(5) == 0) }
     if rng.below(12) == 0 { goal = rng.below(goals.size) }
+    @pass_time(1)
     @carry_messages(edit rng, cut_off)
     @expect_to_survive_a_loss()
 
@@ -453,6 +490,7 @@ fn Cluster.recover(edit self, goal: Goal) {
     [leader] = @leaders() else panic("there should be one leader")
     (configuration, _) = latest(@nodes[leader].log) else panic("a leader has a configuration")
     @work_with(leader, configuration.members().keys())
+    if @timing is some(timing) { @pass_time(timing.steady_time) }
 
     // The log refuses a proposal once, which mustn't cost a round.
     if @steer(leader, goal, log_refuses: true) or @steer(leader, goal) {
@@ -467,8 +505,13 @@ fn Cluster.recover(edit self, goal: Goal) {
   panic("the group didn't reach its goal")
 }
 
-fn run(seed: u64) -> Cluster {
-  var rng = random.new(seed), cluster = Cluster()
+// A run has 600 ms of faults, in which a leader hears of health about every 10 ms.
+fn brisk() -> Timing {
+  Timing(silence: 30, steady_time: 4, patience: 12, handoff_limit: 2, rest: 8)
+}
+
+fn run(seed: u64, timing: Timing? = none) -> Cluster {
+  var rng = random.new(seed), cluster = Cluster(timing)
   cluster.suffer(edit rng)
   cluster.recover(random_goal(edit rng))
   cluster
@@ -656,4 +699,25 @@ test "the runs take every kind of step, many times" {
   for fault in ["late progress", "failed handoff", "refusal", "new coordinator", "lost disk"] {
     expect taken[fault] >= 20
   }
+}
+
+test "with timing too, no term has two leaders, no commit is lost, and the goal is reached" (
+  seed: u64,
+) {
+  set_time_limit(120s)
+  _ = run(seed, brisk())
+}
+
+test "the runs with timing take every kind of step, and wait for every reason about time" {
+  set_time_limit(120s)
+  var taken = Map<Text, Int>()
+  for seed in 0..200 {
+    for kind, count in run(u64(seed), brisk()).taken { taken.get_or_insert(kind, 0) += count }
+  }
+
+  for kind in ["learners", "enter", "leave", "undo", "handoff", "give up"] {
+    expect taken[kind] >= 20
+  }
+
+  for reason in ["not steady", "overdue", "resting"] { expect taken[reason] >= 20 }
 }
