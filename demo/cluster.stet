@@ -1,16 +1,18 @@
 // A pretend replicated log, which only counts its entries.
 
-import membership { Configuration, Id, Index }
+import membership { Configuration, Id, Index, Time }
 
 const entries_per_tick = 300
+const ms_per_tick = 1000
 
-pub data Machine { is_up: Bool = true, held: Index = 0 }
+pub data Machine { is_up: Bool = true, will_lead: Bool = true, held: Index = 0 }
 
 pub type Cluster {
   pub readonly machines: Map<Id, Machine>,
   pub readonly leader: Id,
   pub readonly term_start: Index,
   pub readonly commit_index: Index,
+  pub readonly now: Time,
   last_index: Index,
   configuration: Configuration,
   configured_at: Index,
@@ -27,6 +29,7 @@ pub fn Cluster.new(voters: [Id], spares: [Id], entries: Index) -> Cluster {
     leader: voters[0],
     term_start: entries + 1,
     commit_index: entries,
+    now: 0,
     last_index: entries + 1,
     configuration: Configuration(voters),
     configured_at: 1,
@@ -51,8 +54,10 @@ pub fn Cluster.apply_committed(edit self) -> (Configuration, Index)? {
   if is_new { @latest_configuration() } else { none }
 }
 
-// Sends each member that's up a batch of entries, and commits what a quorum holds.
+// Sends each member that's up a batch of entries, and commits what a quorum holds. That takes a
+// tick.
 pub fn Cluster.replicate(edit self) {
+  @now += ms_per_tick
   var progress = Map<Id, Index>()
   for id in @configuration.members() {
     edit machine = @machines[id]
@@ -69,6 +74,7 @@ pub fn Cluster.replicate(edit self) {
 
 // Returns whether the successor won its election.
 pub fn Cluster.transfer_leadership(edit self, successor: Str) -> Bool {
+  if not @machines[successor].will_lead { return false }
   votes = Set.of(@machines.keys().filter(id => @machines[id].is_up))
   if not votes.has(successor) or not @configuration.has_quorum(votes) { return false }
 
@@ -78,6 +84,8 @@ pub fn Cluster.transfer_leadership(edit self, successor: Str) -> Bool {
   @term_start = @last_index
   true
 }
+
+pub fn Cluster.refuse_to_lead(edit self, id: Str) { @machines[id].will_lead = false }
 
 pub fn Cluster.set_up(edit self, id: Str, is_up: Bool) {
   @machines[id].is_up = is_up

@@ -1,19 +1,33 @@
-// Replaces two of three machines, one of them the leader, and pauses while a majority is down.
+// Replaces two of three machines, one of them the leader. It pauses while a majority is silent,
+// waits for the newcomers to be steady, and gives up on a successor that won't take over.
 // `drive` is the part to copy. cluster.stet stands in for your replicated log.
 
-import membership { Coordinator, Goal, Step }
+import membership { Coordinator, Goal, Step, Timing }
 import ./cluster { Cluster }
 
 // Each leader makes a coordinator of its own when it's elected.
 fn coordinator_for(cluster: Cluster) -> Coordinator {
   (latest, latest_at) = cluster.latest_configuration()
-  Coordinator(cluster.leader, latest, latest_at, cluster.term_start, max_lag: 50)
+  Coordinator.with_timing(
+    cluster.leader,
+    latest,
+    latest_at,
+    cluster.term_start,
+    cluster.now,
+    Timing(),
+    max_lag: 50,
+  )
 }
 
 // Reports what the leader knows, and carries out the next step.
 fn drive(edit coordinator: Coordinator, edit cluster: Cluster, goal: Goal) -> Step {
+  // The time comes first, since the other reports are taken to be made at it.
+  coordinator.report_time(cluster.now)
+
+  // A machine that's down sends no heartbeat, so its silence makes it unhealthy.
   for id, machine in cluster.machines {
-    coordinator.report_health(id, machine.is_up)
+    if not machine.is_up { continue }
+    coordinator.report_health(id, true)
     coordinator.report_progress(id, machine.held)
   }
 
@@ -26,12 +40,10 @@ fn drive(edit coordinator: Coordinator, edit cluster: Cluster, goal: Goal) -> St
   step = coordinator.next_step(goal)
   match step {
     :propose(next) => cluster.append_configuration(next)
-    :hand_over(id) => if cluster.transfer_leadership(id) {
-      coordinator = coordinator_for(cluster)
-    } else {
-      coordinator.report_handoff_failed()
-    }
-    :give_up(_) | :wait(_) | :done => {}
+    :hand_over(id) => if cluster.transfer_leadership(id) { coordinator = coordinator_for(cluster) }
+    // A real log stops its transfer here, and takes writes again. This one has no clients.
+    :give_up(_) => {}
+    :wait(_) | :done => {}
   }
 
   step
@@ -41,15 +53,16 @@ fn main() {
   var cluster = Cluster(voters: ["ash", "birch", "cedar"], spares: ["dune", "elm"], entries: 1000)
   var coordinator = coordinator_for(cluster), last_step: Step? = none
   goal = Goal(["cedar", "dune", "elm"])
+  cluster.refuse_to_lead("cedar")
 
-  for tick in 1..=30 {
-    if tick == 5 { cluster.set_up("birch", false) }
-    if tick == 5 { cluster.set_up("cedar", false) }
-    if tick == 8 { cluster.set_up("cedar", true) }
+  for tick in 0..60 {
+    if tick == 7 { cluster.set_up("birch", false) }
+    if tick == 7 { cluster.set_up("cedar", false) }
+    if tick == 10 { cluster.set_up("cedar", true) }
 
     leader = copy cluster.leader
     step = drive(edit coordinator, edit cluster, goal)
-    if step != last_step { Console.print("{leader}: {step}") }
+    if step != last_step { Console.print("{leader} at {cluster.now}: {step}") }
     if step is :done { return }
     last_step = step
     cluster.replicate()
