@@ -80,6 +80,9 @@ pub unique type Coordinator {
       since <= @now and @healthy.has(id) and @configuration.learners.has(id)
     }
   }
+  claim if @state is :handing_over(_, _) { not @is_resting() }
+  // Rests take time, so giving up can't make the count of failures overflow.
+  claim if @timing is not none { 4 * (@failed_handoffs - 3) <= @failed_at - Int.min_value() }
   // Each fact only changes by the report that's about it.
   claim every method {
     @leader == old @leader and @term_start == old @term_start and @max_lag == old @max_lag
@@ -91,7 +94,7 @@ pub unique type Coordinator {
   claim every method except [report_health, report_time, report_committed] {
     identical(@unbroken_since, old @unbroken_since)
   }
-  claim every method except [next_step, note_who_is_due] { identical(@due_since, old @due_since) }
+  claim every method except [next_step] { identical(@due_since, old @due_since) }
   claim every method except [report_progress] { identical(@progress, old @progress) }
   claim every method except [report_commit_index, report_committed] {
     @commit_index == old @commit_index
@@ -369,7 +372,10 @@ pub fn Coordinator.next_step(edit self, goal: Goal) -> Step {
   }
 
   step = @plan(goal)
-  @note_who_is_due(goal)
+  if @timing is not none {
+    @due_since = start_times(@configuration.learners.intersection(goal.voters), @due_since, @now)
+  }
+
   match step {
     :propose(next) => @state = :proposed(next, after: @commit_index)
     :hand_over(id) => @state = :handing_over(id, since: @now)
@@ -389,13 +395,15 @@ fn Coordinator.plan(self, goal: Goal) -> Step {
       and @is_ready_for(next)
       and every id in next.voters { @configuration.is_voter(id) or @has_had_its_steady_time(id) })
 
+  // A rest only holds up a handoff, and is only the reason when nothing else does.
   claim if @configuration.next_toward(goal) returns next {
-    (result is :hand_over(_))
+    (result is :hand_over(_) | :wait(:resting(_)))
       == (@is_settled()
         and not @keeps_its_vote(@leader, next else @configuration)
-        and @is_ready_for(@configuration)
-        and not @is_resting())
+        and @is_ready_for(@configuration))
   }
+
+  claim if result is :hand_over(_) { not @is_resting() }
 
   // A group whose voters are in good shape is never kept waiting, whatever its read replicas do,
   // except to wait out a steady time or a rest.
@@ -439,9 +447,19 @@ fn Coordinator.plan(self, goal: Goal) -> Step {
   if lasting.has(@leader) and @configuration.next_toward(goal) is some(next) {
     proof more_is_a_quorum(next, ready, @healthy)
     prove if @voters_are_ready(goal) { next.has_quorum(ready) } by { all_are_a_quorum(next, ready) }
-    if @overdue_warning(next) is some(reason) { return :wait(reason) }
+    prove every id: Id {
+      @is_unsteady_newcomer(id, next)
+        == (@is_due_a_vote(id, goal) and @joint_stage_is_next(goal) and not @is_steady(id))
+    }
+
+    overdue = @overdue_newcomers(next)
+    prove if not overdue.is_empty() { @is_overdue(overdue.key_at(0), goal) }
+    if not overdue.is_empty() and @configuration.has_quorum(@healthy) {
+      return :wait(:overdue(overdue))
+    }
+
     if obstacle(@configuration, next, @healthy, ready) is some(reason) { return :wait(reason) }
-    if @wait_until_steady(next) is some(reason) { return :wait(reason) }
+    if @steady_wait(next) is some((ids, until)) { return :wait(:not_steady(ids, until)) }
     return :propose(next)
   }
 
@@ -581,25 +599,17 @@ pub spec fn Coordinator.bears_out(self, reason: Reason, goal: Goal) -> Bool {
         and @healthy.has(id)
         and not @is_caught_up(id)
     }
-    :not_steady(ids, until) => @timing is some(timing)
+    :not_steady(ids, until) => @is_when_all_are_steady(ids, until)
       and (every id: Id {
-        ids.has(id) == (@is_due_a_vote(id, goal) and not @has_had_its_steady_time(id))
+        ids.has(id) == (@is_due_a_vote(id, goal) and not @is_steady(id))
       })
-      and (every id in ids {
-        @ready().has(id) and @last_break(id) + timing.steady_time <= until
-      })
-      and any id in ids { @last_break(id) + timing.steady_time == until }
+      and every id in ids { @ready().has(id) }
     :resting(until) => @is_resting()
       and @timing is some(timing)
-      and until == @failed_at + rest_after(@failed_handoffs, timing)
-      and @is_ready_for(@configuration)
-      and not @keeps_its_vote(@leader, @configuration.next_toward(goal) else @configuration)
+      and until == @failed_at + timing.rest_after(@failed_handoffs)
     :overdue(learners) => learners.size > 0
       and (every id: Id { learners.has(id) == @is_overdue(id, goal) })
-      and every id, standing in learners {
-        standing.is_healthy == @healthy.has(id)
-          and standing.entries_behind == max(@commit_index - (@progress.get(id) else 0), 0)
-      }
+      and every id, standing in learners { @has_standing(id, standing) }
   }
 }
 

@@ -49,70 +49,77 @@ pub fn Coordinator.report_time(edit self, now: Time) {
   timing = @timing else return
   if now <= @now { return }
 
-  @healthy = @healthy.filter(
-    id => id == @leader or (@heard_at.get(id) is some(at) and now < end_of(at, timing.silence))
-  )
+  healthy = @healthy.filter(id => {
+    id == @leader or (@heard_at.get(id) is some(at) and now < end_of(at, timing.silence))
+  })
 
-  var unbroken_since = Map<Id, Time>()
-  for id in @configuration.learners {
-    if @healthy.has(id) and @is_caught_up(id) { unbroken_since[id] = @last_break(id) }
+  unbroken = @configuration.learners.filter(id => healthy.has(id) and @is_caught_up(id))
+  @unbroken_since = start_times(unbroken, @unbroken_since, @now)
+  @healthy = healthy
+  @now = now
+}
+
+// Start times for just these members. One that had a start time keeps it, and the rest start now.
+fn start_times(ids: Set<Id>, earlier: Map<Id, Time>, now: Time) -> Map<Id, Time> {
+  claim every id: Id {
+    result.get(id) == if ids.has(id) { some(earlier.get(id) else now) } else { none }
   }
 
-  @unbroken_since = unbroken_since
-  @now = now
+  var starts = Map<Id, Time>()
+  for id in ids { starts[id] = earlier.get(id) else now }
+  starts
 }
 
 // The time from which a learner's steady time counts.
 internal fn Coordinator.last_break(self, id: Str) -> Time { @unbroken_since.get(id) else @now }
 
-// The members that the next configuration gives a vote, and that aren't steady.
-fn Coordinator.unsteady_newcomers(self, next: Configuration, timing: Timing) -> Set<Id> {
-  next.voters.filter(id => not @configuration.is_voter(id) and not @is_steady(id, timing))
-}
-
-fn Coordinator.is_steady(self, id: Str, timing: Timing) -> Bool {
-  @healthy.has(id) and @is_caught_up(id) and @now >= @steady_at(id, timing)
-}
+// When a learner's patience started. If it hasn't, that's at this asking.
+fn Coordinator.patience_start(self, id: Str) -> Time { @due_since.get(id) else @now }
 
 // When a learner will be steady, if it has no further break.
 fn Coordinator.steady_at(self, id: Str, timing: Timing) -> Deadline {
   end_of(@last_break(id), timing.steady_time)
 }
 
-// The reason to wait for the next configuration's newcomers, unless they're all steady.
-fn Coordinator.wait_until_steady(self, next: Configuration) -> Reason? {
-  timing = try @timing
-  unsteady = @unsteady_newcomers(next, timing)
-  until = try unsteady.map(id => @steady_at(id, timing)).max()
-  :not_steady(unsteady, until)
+// The members that the next configuration gives a vote, and that aren't steady.
+fn Coordinator.unsteady_newcomers(self, next: Configuration, timing: Timing) -> Set<Id> {
+  next.voters.filter(id => {
+    is_steady = @healthy.has(id) and @is_caught_up(id) and @now >= @steady_at(id, timing)
+    not @configuration.is_voter(id) and not is_steady
+  })
 }
 
-fn Coordinator.note_who_is_due(edit self, goal: Goal) {
-  if @timing is none { return }
+// The newcomers that aren't steady and the time when all of them will be, if there are any.
+fn Coordinator.steady_wait(self, next: Configuration) -> (Set<Id>, Deadline)? {
+  claim (result is none)
+    == (@timing is none or every id: Id { not @is_unsteady_newcomer(id, next) })
 
-  var due_since = Map<Id, Time>()
-  for id in @configuration.learners {
-    if goal.voters.has(id) { due_since[id] = @patience_start(id) }
+  claim if result is some((ids, until)) {
+    @is_when_all_are_steady(ids, until)
+      and every id: Id { ids.has(id) == @is_unsteady_newcomer(id, next) }
   }
 
-  @due_since = due_since
+  timing = try @timing
+  unsteady = @unsteady_newcomers(next, timing)
+  until = try unsteady.keys().map(id => @steady_at(id, timing)).max()
+  (unsteady, until)
 }
 
-// When a learner's patience started. If it hasn't, that's at this asking.
-internal fn Coordinator.patience_start(self, id: Str) -> Time { @due_since.get(id) else @now }
+// The newcomers that aren't steady, and whose patience is over.
+fn Coordinator.overdue_newcomers(self, next: Configuration) -> Map<Id, Standing> {
+  claim every id: Id {
+    result.has(id) == (@is_unsteady_newcomer(id, next) and @is_out_of_patience(id))
+  }
 
-// The reason that names the next configuration's overdue newcomers, if it has any. Voters that have
-// no healthy majority are more urgent, so there's no warning then.
-fn Coordinator.overdue_warning(self, next: Configuration) -> Reason? {
-  timing = try @timing
-  if not @configuration.has_quorum(@healthy) { return none }
+  claim every id, standing in result { @has_standing(id, standing) }
 
   var overdue = Map<Id, Standing>()
+  timing = @timing else return overdue
   for id in @unsteady_newcomers(next, timing) {
     if @now >= end_of(@patience_start(id), timing.patience) { overdue[id] = @standing(id) }
   }
 
-  if overdue.is_empty() { none } else { :overdue(overdue) }
+  overdue
 }
 
 fn Coordinator.standing(self, id: Str) -> Standing {
@@ -129,6 +136,11 @@ fn Coordinator.late_successor(self) -> Id? {
 
 // When the rest after a failed handoff ends, unless there's none under way.
 fn Coordinator.rest_ends_at(self) -> Deadline? {
+  claim (result is not none) == @is_resting()
+  claim if result is some(until) and @timing is some(timing) {
+    until == @failed_at + timing.rest_after(@failed_handoffs)
+  }
+
   timing = try @timing
   if @failed_handoffs == 0 { return none }
   until = timing.end_of_rest(@failed_at, @failed_handoffs)
@@ -151,13 +163,36 @@ pub spec fn Coordinator.has_had_its_steady_time(self, id: Str) -> Bool {
   if @timing is some(timing) { @now - @last_break(id) >= timing.steady_time } else { true }
 }
 
+pub spec fn Coordinator.is_steady(self, id: Str) -> Bool {
+  @healthy.has(id) and @is_caught_up(id) and @has_had_its_steady_time(id)
+}
+
+pub spec fn Coordinator.is_unsteady_newcomer(self, id: Str, next: Configuration) -> Bool {
+  next.voters.has(id) and not @configuration.is_voter(id) and not @is_steady(id)
+}
+
+// Without a further break, the last of these learners becomes steady at exactly this time.
+pub spec fn Coordinator.is_when_all_are_steady(self, ids: Set<Id>, until: Deadline) -> Bool {
+  @timing is some(timing)
+    and (every id in ids { @last_break(id) + timing.steady_time <= until })
+    and any id in ids { @last_break(id) + timing.steady_time == until }
+}
+
 // The learner's patience is over, the joint stage is next, and it isn't steady.
 pub spec fn Coordinator.is_overdue(self, id: Str, goal: Goal) -> Bool {
-  @timing is some(timing)
-    and @is_due_a_vote(id, goal)
-    and @now - @patience_start(id) >= timing.patience
+  @is_due_a_vote(id, goal)
+    and @is_out_of_patience(id)
     and @joint_stage_is_next(goal)
-    and not (@is_ready_learner(id) and @has_had_its_steady_time(id))
+    and not @is_steady(id)
+}
+
+pub spec fn Coordinator.is_out_of_patience(self, id: Str) -> Bool {
+  @timing is some(timing) and @now - @patience_start(id) >= timing.patience
+}
+
+pub spec fn Coordinator.has_standing(self, id: Str, standing: Standing) -> Bool {
+  standing.is_healthy == @healthy.has(id)
+    and standing.entries_behind == max(@commit_index - (@progress.get(id) else 0), 0)
 }
 
 // There's no joint stage to end, handoff to make, or learner to add or drop before it.
@@ -176,11 +211,5 @@ pub spec fn Coordinator.handoff_has_run_out(self) -> Bool {
 pub spec fn Coordinator.is_resting(self) -> Bool {
   @timing is some(timing)
     and @failed_handoffs > 0
-    and @now - @failed_at < rest_after(@failed_handoffs, timing)
-}
-
-// The rest doubles with each failure after the first, up to eight times the setting.
-pub spec fn rest_after(failures: Int, timing: Timing) -> Int {
-  if failures <= 1 { return timing.rest }
-  min(2 * rest_after(failures - 1, timing), 8 * timing.rest)
+    and @now - @failed_at < timing.rest_after(@failed_handoffs)
 }

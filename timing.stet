@@ -45,6 +45,8 @@ pub InvalidTiming is Shown {
 
 // When the rest after a failed handoff ends, given how many have failed, counting that one.
 internal fn Timing.end_of_rest(self, failed_at: Time, failures: Int) -> Deadline {
+  claim result == failed_at + @rest_after(failures)
+
   times = match failures {
     ..=1 => 1
     2 => 2
@@ -53,6 +55,16 @@ internal fn Timing.end_of_rest(self, failed_at: Time, failures: Int) -> Deadline
   }
 
   i128(failed_at) + i128(@rest) * times
+}
+
+// The rest doubles with each failure after the first, up to eight times the setting.
+pub spec fn Timing.rest_after(self, failures: Int) -> Int {
+  claim result >= @rest
+  claim if failures == 2 { result == 2 * @rest }
+  claim if failures == 3 { result == 4 * @rest }
+  claim if failures >= 4 { result == 8 * @rest }
+
+  if failures <= 1 { @rest } else { min(2 * @rest_after(failures - 1), 8 * @rest) }
 }
 
 // Each setting is in milliseconds.
