@@ -2,7 +2,7 @@
 
 import ./configuration { Configuration, Goal, Id, Index, is_at, quorums_overlap }
 import ./coordinator { Coordinator, Step }
-import ./timing { Time }
+import ./timing { Deadline, Time, Timing }
 
 // No step lets two separate parts of the group each have a quorum, one that has heard of the step
 // and one that hasn't.
@@ -107,6 +107,96 @@ pub fn can_act_on_a_replaced_configuration(
     invariant coordinator.has_stopped()
 
     if gets_a_step(edit coordinator, call) { return true }
+  }
+
+  false
+}
+
+// With timing, whatever the calls are, nobody gets a vote who at any time in the last steady time
+// was unhealthy, silent or no learner, or was behind as the time moved on.
+pub fn can_get_a_vote_too_soon(
+  leader: Str,
+  latest: Configuration,
+  latest_at: Index,
+  term_start: Index,
+  start: Time,
+  timing: Timing,
+  max_lag: Size,
+  id: Str,
+  calls: [Call],
+) -> Bool {
+  require term_start >= 1
+  claim not result
+
+  var coordinator =
+    Coordinator.with_timing(leader, latest, latest_at, term_start, start, timing, max_lag)
+  var now = start, healthy_until: Deadline = start, last_fault = start
+  for call in calls {
+    invariant coordinator.leader == leader
+      and coordinator.timing == timing
+      and coordinator.now == now
+    invariant id == leader or coordinator.is_healthy_until(id, healthy_until)
+    invariant id == leader or coordinator.last_break(id) == last_fault
+
+    was_learner = coordinator.configuration.learners.has(id)
+    match call {
+      :time(time) if time > now => {
+        now = time
+        if not was_learner or not coordinator.is_caught_up(id) { last_fault = now }
+      }
+      :health(member, is_healthy) if member == id => healthy_until = if is_healthy {
+        i128(now) + timing.silence
+      } else {
+        now
+      }
+      else => {}
+    }
+
+    step = make(edit coordinator, call)
+    if now >= healthy_until or not coordinator.configuration.learners.has(id) { last_fault = now }
+    some(:propose(next)) = step else continue
+    if next.is_voter(id) and not coordinator.configuration.is_voter(id) {
+      if i128(now) - last_fault < timing.steady_time or not coordinator.is_caught_up(id) {
+        return true
+      }
+    }
+  }
+
+  false
+}
+
+// With timing, whatever the calls are, no handoff starts during the rest after one that failed.
+pub fn can_hand_over_during_a_rest(
+  leader: Str,
+  latest: Configuration,
+  latest_at: Index,
+  term_start: Index,
+  start: Time,
+  timing: Timing,
+  max_lag: Size,
+  calls: [Call],
+) -> Bool {
+  require term_start >= 1
+  claim not result
+
+  var coordinator =
+    Coordinator.with_timing(leader, latest, latest_at, term_start, start, timing, max_lag)
+  var now = start, is_handing_over = false, rest: i128 = 0, failed_at = start
+  for call in calls {
+    invariant coordinator.timing == timing and coordinator.now == now
+    invariant coordinator.has_stopped()
+      or coordinator.has_handoffs(is_handing_over, failed_at, rest)
+
+    if call is :time(time) { now = max(now, time) }
+    step = make(edit coordinator, call)
+    if step is some(:hand_over(_)) {
+      if i128(now) - failed_at < rest { return true }
+      is_handing_over = true
+    } else if step is some(:give_up(_)) or (call is :handoff_failed and is_handing_over) {
+      is_handing_over = false
+      failed_at = now
+      rest = if rest == 0 { timing.rest } else { min(2 * rest, 8 * i128(timing.rest)) }
+    }
   }
 
   false

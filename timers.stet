@@ -213,3 +213,25 @@ pub spec fn Coordinator.is_resting(self) -> Bool {
     and @failed_handoffs > 0
     and @now - @failed_at < timing.rest_after(@failed_handoffs)
 }
+
+// The member is healthy exactly if this time has yet to come, and if so, its silence ends then.
+pub spec fn Coordinator.is_healthy_until(self, id: Str, time: Deadline) -> Bool {
+  if not @healthy.has(id) { return time <= @now }
+  @timing is some(timing)
+    and @heard_at.get(id) is some(at)
+    and @now < time
+    and time == at + timing.silence
+}
+
+// Whether a handoff is under way, when the last one failed, and the rest after it, or 0 if none
+// has.
+pub spec fn Coordinator.has_handoffs(self, is_under_way: Bool, failed_at: Time, rest: Int) -> Bool {
+  (@state is :handing_over(_, _)) == is_under_way
+    and failed_at <= @now
+    and @timing is some(timing)
+    and if @failed_handoffs == 0 {
+      rest == 0
+    } else {
+      failed_at == @failed_at and rest == timing.rest_after(@failed_handoffs)
+    }
+}
