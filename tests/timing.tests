@@ -327,3 +327,19 @@ test "the earliest and latest times and the longest settings don't overflow" {
   handing.report_handoff_failed()
   expect handing.next_step(Goal(["b"])) == :wait(:resting(3 * i128(last)))
 }
+
+test "a group far larger than any real one is replaced with timing on" {
+  before = List.filled_by(20_000, n => "old{n}")
+  after = List.filled_by(20_000, n => "new{n}")
+  everyone = (before + after).join(" ")
+  timing = Timing(silence: 60_000, patience: 10_001)
+  var coordinator = leading(Configuration(["a"] + before, after), timing)
+  report(edit coordinator, 0, before.join(" "))
+  expect coordinator.next_step(Goal(after)) is :wait(:no_quorum(_, _))
+  report(edit coordinator, 1000, everyone)
+  expect coordinator.next_step(Goal(after)) == :wait(:not_steady(Set.of(after), 11_000))
+  coordinator.report_time(10_001)
+  expect coordinator.next_step(Goal(after)) is :wait(:overdue(learners)) and learners.size == 20_000
+  coordinator.report_time(11_000)
+  expect coordinator.next_step(Goal(after)) is :propose(_)
+}
