@@ -1,6 +1,6 @@
 # membership
 
-A Stet package that steers a consensus group from its current voters to a desired set. You bring the replicated log, and report each member's progress and health, and what has committed. It returns the next safe step, or the reason to wait. It does no input or output, and reads no clock.
+A Stet package that steers a consensus group from its current voters to a desired set. You bring the replicated log, and report each member's progress and health, and what has committed. It returns the next safe step, or the reason to wait. It does no input or output, and reads no clock, though you can [tell it the time](#timing).
 
 A change takes at most three entries in your log:
 
@@ -34,7 +34,7 @@ fn main() {
 }
 ```
 
-This prints `append to the log: voters a, b, c; learners d`. For a whole change, with an outage and a handoff, see demo/main.stet, which `stet run demo/main.stet` runs.
+This prints `append to the log: voters a, b, c; learners d`. For a whole change, with timing, an outage and a handoff that fails, see demo/main.stet, which `stet run demo/main.stet` runs.
 
 ## Calls
 
@@ -43,12 +43,14 @@ A leader makes one `Coordinator` when it's elected, and drops it when it steps d
 | Call | When |
 |-|-|
 | `Coordinator(leader, latest, latest_at, term_start, max_lag: 100)` | On election. `latest` is the last configuration in the leader's log, **committed or not**, and `latest_at` is its index. `term_start` is the index of the leader's own first entry. Entries count from 1. |
-| `report_health(id, is_healthy)` | When a member's health changes. Only the leader starts out healthy. |
+| `Coordinator.with_timing(leader, latest, latest_at, term_start, now, timing, max_lag: 100)` | The same, for one that keeps time. |
+| `report_time(now)` | With timing, **before** the other reports and before you ask for a step. Without timing it does nothing. |
+| `report_health(id, is_healthy)` | When a member's health changes, and with timing, at every heartbeat. Only the leader starts out healthy. |
 | `report_progress(id, index)` | When you learn the last entry that a member shares with the leader. |
 | `report_commit_index(index)` | When the commit index moves. |
 | `report_committed(configuration, index)` | When a configuration commits. |
 | `report_not_appended()` | If the log refused a proposal. Never for one that's only slow to commit. |
-| `report_handoff_failed()` | When you give up on a handoff, usually after an election timeout. The next one goes to another member if it can. |
+| `report_handoff_failed()` | When you give up on a handoff yourself, usually after an election timeout. There's no need after `:give_up`. The next one goes to another member if it can. |
 | `next_step(goal)` | After any report, or on a timer. Carry out what it returns, since a step is only returned once. |
 
 `Goal(voters, learners: [])` names **every** member that should remain, so list any read replicas as its learners. You may change the goal at any time. To cancel a change, go back to the old voters.
@@ -59,6 +61,7 @@ A member is *caught up* if it has the current configuration's entry and an entry
 |-|-|
 | `:propose(configuration)` | Append it to the log. |
 | `:hand_over(id)` | Stop taking writes, send that member the rest of the log, and tell it to start an election. |
+| `:give_up(id)` | Only with timing. Stop the handoff to that member, and take writes again. |
 | `:wait(reason)` | Nothing yet. |
 | `:done` | The goal is committed. Confirm that you're still the leader, as you would for a read, and then shut down the members that it leaves out. A leader that has just been replaced can't tell from its health reports. |
 
@@ -70,9 +73,44 @@ A member is *caught up* if it has the current configuration's entry and an entry
 | `:no_quorum(voters, unhealthy)` | The healthy members aren't a majority of that set. |
 | `:unhealthy_learners(ids)` | These are due a vote, and aren't healthy. |
 | `:catching_up(ids)` | These are too far behind to get a vote or to make up a quorum. |
+| `:not_steady(ids, until)` | Only with timing. These newcomers are all that holds up the joint stage, and without a break they'll all be steady at that time. |
+| `:overdue(learners)` | Only with timing. These have been due a vote for too long. It maps each name to a `Standing { is_healthy, entries_behind }`. |
+| `:resting(until)` | Only with timing. The rest after a failed handoff is all that holds up the next one. |
 | `:unexpected_change(index)` | A configuration was committed that this coordinator didn't propose. Make a new coordinator from the log. |
 
 Steps, reasons and configurations print as text. A `Configuration` and a `Goal` can be written as JSON or bytes, and are checked when they're read.
+
+## Timing
+
+Without timing, one good report gets a learner its vote, a member stays healthy until you say otherwise, and a failed handoff is tried again at once. To turn it on, give the coordinator the time and a `Timing`:
+
+```stet
+timing = Timing(steady_time: 30_000)
+var coordinator = Coordinator.with_timing("a", latest, latest_at, term_start, now, timing)
+
+// On each heartbeat, and on a timer:
+coordinator.report_time(now)
+coordinator.report_health("b", true)
+coordinator.report_progress("b", 41)
+step = coordinator.next_step(goal)
+```
+
+Times and settings are whole milliseconds. Everything happens at the latest time reported, and a span is over once exactly its length has passed. An earlier time is ignored, so use a monotonic clock: after a jump back, or one wrong time far ahead, the coordinator's time stands still until yours passes it.
+
+| Setting | Default | What it does |
+|-|-:|-|
+| `silence` | 2,000 | This long after a member was last reported healthy, it's unhealthy for every purpose, until it's reported healthy again. Progress reports don't renew it. The leader's own health never runs out. |
+| `steady_time` | 10,000 | A learner only gets a vote while it's *steady*: healthy and caught up for this long without a break. |
+| `patience` | 600,000 | A learner that has been due a vote for this long is *overdue*, if the joint stage is next and it isn't steady. |
+| `handoff_limit` | 1,000 | Once a handoff has lasted this long, the next step is `:give_up`. That's returned once, needs no quorum, and counts as the handoff's failure. |
+| `rest` | 5,000 | After a handoff is given up or reported failed, no other starts for this long. It doubles with each further failure, up to eight times the setting, and holds up no other step. |
+
+`Timing` fails with `:below_one(setting)` for a setting below 1, and with `:patience_too_short` unless `patience` is longer than `steady_time`. There's no upper limit, so the `until` in a reason is an `i128`.
+
+- **Steady time** counts while a member is a learner in the configuration that the coordinator was given or last saw committed, whatever the goal. Being unhealthy, however briefly, is a break. Being behind is one only if the time moves on meanwhile, so you may report the commit index before progress.
+- **Patience** starts when you first ask for a step while a learner is due a vote, and is forgotten if you ask while it isn't. `:overdue` comes before every other reason about members, unless the present voters lack a healthy majority. It's only a warning, and a learner that becomes steady still gets its vote.
+- **Time never ends a pending proposal** or restarts a stopped coordinator.
+- **A new coordinator starts all of these afresh.** So a group whose leader changes more often than the steady time gives nobody a vote, and calls nobody overdue.
 
 ## What your log has to do
 
@@ -86,7 +124,7 @@ Steps, reasons and configurations print as text. A `Configuration` and a `Goal` 
 
 ## What's proved
 
-These hold for one coordinator of any group, given what you've reported. A member is *ready* if it's healthy and caught up.
+These hold for one coordinator of any group, with timing or without, given what you've reported. A member is *ready* if it's healthy and caught up.
 
 **Quorums**
 - Any quorum of the configuration before a proposal shares a member with any quorum of the proposed one. The voters only change through the joint stage.
@@ -96,7 +134,7 @@ These hold for one coordinator of any group, given what you've reported. A membe
 
 **One step at a time**
 - After a proposal there's no further step until you report it not appended, or committed at an entry beyond the commit index that it was made at. Replaying old entries doesn't end it.
-- After a handoff there's no further step until you report it failed.
+- After a handoff there's no further step until you report it failed, except `:give_up` once it has lasted the limit.
 - A new coordinator takes no step until its first entry and the configuration that it was given have committed.
 - If you report a committed configuration that's neither the pending proposal, the current entry nor an earlier one, the coordinator answers `:unexpected_change` for good, even during a handoff.
 
@@ -105,10 +143,20 @@ These hold for one coordinator of any group, given what you've reported. A membe
 - The successor is a ready voter that the next configuration keeps, and the first of those in the order that NOTES.md gives.
 
 **Progress**
-- A step is taken whenever the rules above allow it. So a voter that's down or behind only holds it up if a quorum needs that voter, and a learner only if it's due a vote.
+- A step is taken whenever the rules above, and those for timing below, allow it. So a voter that's down or behind only holds it up if a quorum needs that voter, and a learner only if it's due a vote.
 - No goal is more than three configurations away. Each of them includes everyone that the goal names, and no other learner. `members()` is exactly the voters of both sets and the learners.
 - `:done` is returned exactly when the goal is committed, no step is under way, the coordinator hasn't stopped, the leader is a voter that has committed an entry of its own, and the ready members are a quorum.
 - A reason for waiting is true. One about members names at least one, and only those that are at fault and have a vote or are due one.
+
+**Timing**
+- Whatever calls you make, nobody gets a vote who at any time in the last steady time was unhealthy, silent or not a learner, or was behind as the time moved on. Nothing else starts its steady time again.
+- Whatever calls you make, no handoff starts during a rest, which doubles as described.
+- A member other than the leader stops being healthy exactly when its silence ends.
+- `:give_up` is returned exactly when a handoff that's under way has lasted the limit. It names the successor, and counts as one failure.
+- `:overdue` is returned exactly when a learner is overdue, the present voters have a healthy majority, and no reason that isn't about members applies. It names just the overdue learners, with the right numbers. The times in `:not_steady` and `:resting` are exact.
+- With no step under way and its leader's first entry committed, a group whose voters and newcomers are all ready only waits out a steady time or a rest.
+- Time never ends a pending proposal or restarts a stopped coordinator. A time that isn't later, or that's reported without timing, changes nothing.
+- `Timing` accepts exactly the settings described above.
 
 `next_step` never panics. `Configuration` and `Goal` accept exactly the lists that have a voter, repeat no name, and have no learner that votes.
 
@@ -116,8 +164,9 @@ These hold for one coordinator of any group, given what you've reported. A membe
 
 ## What's only tested
 
-- That a whole group stays safe across leaders, and reaches its goal once the faults end. tests/raft.tests runs the package in a small Raft of six machines. It has partitions, leaders that crash, wrong health reports, changing goals, refused proposals, commits that are reported late or twice, messages that are lost, repeated or delayed, and learners that lose their disks. It also checks that during a change, somebody could be elected without any one machine that the quorums can spare.
-- Which reason is given when several are true, and that mending the members that the reasons name clears the way.
-- Which error a bad list of names gets, that `max_lag` is 100 by default, and the text, JSON and bytes forms.
+- That a whole group stays safe across leaders, and reaches its goal once the faults end. tests/raft.tests runs the package in a small Raft of six machines. It has partitions, leaders that crash, wrong health reports, changing goals, refused proposals, commits that are reported late or twice, messages that are lost, repeated or delayed, and learners that lose their disks. It runs both with timing and without. It also checks that during a change, somebody could be elected without any one machine that the quorums can spare.
+- That the timing rules together give the answers described here. tests/timing_model.tests compares them with a model that remembers every millisecond.
+- Which reason is given when several are true, apart from `:overdue` and `:resting`, and that mending the members that the reasons name clears the way.
+- Which error a bad list of names or a bad setting gets, the defaults of `max_lag` and the settings, and the text, JSON and bytes forms.
 
 That indexes aren't negative, that `term_start` is at least 1, and that `max_lag` is from 0 to 2^56, is checked at run time, by a panic.
