@@ -151,9 +151,9 @@ These hold for one coordinator of any group, with timing or without, given what 
 **Timing**
 - Whatever calls you make, nobody gets a vote who at any time in the last steady time was unhealthy, silent or not a learner, or was behind as the time moved on. Nothing else starts its steady time again.
 - Whatever calls you make, no handoff starts during a rest, which doubles as described.
-- A member other than the leader stops being healthy exactly when its silence ends.
+- Time takes a member's health exactly when its silence ends, and never takes the leader's.
 - `:give_up` is returned exactly when a handoff that's under way has lasted the limit. It names the successor, and counts as one failure.
-- `:overdue` is returned exactly when a learner is overdue, the present voters have a healthy majority, and no reason that isn't about members applies. It names just the overdue learners, with the right numbers. The times in `:not_steady` and `:resting` are exact.
+- `:overdue` is returned exactly when a learner is overdue, the present voters have a healthy majority, and none of `:new_leader`, `:uncommitted_change`, `:handing_over` and `:unexpected_change` applies. It names just the overdue learners, with the right numbers. The times in `:not_steady` and `:resting` are exact.
 - With no step under way and its leader's first entry committed, a group whose voters and newcomers are all ready only waits out a steady time or a rest.
 - Time never ends a pending proposal or restarts a stopped coordinator. A time that isn't later, or that's reported without timing, changes nothing.
 - `Timing` accepts exactly the settings described above.
