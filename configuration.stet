@@ -27,14 +27,15 @@ pub type Configuration {
 pub Configuration is Equal
 pub Configuration is Json, Bytes
 
-// Why some lists of names don't describe a group.
-pub type Invalid = no_voters | listed_twice(Id)
+// Why some names don't describe a group or a goal.
+pub type Invalid = no_voters | listed_twice(Id) | leader_not_a_voter(Id)
 
 pub Invalid is Shown {
   fn text(self) -> Text {
     match self {
       :no_voters => "a group needs at least one voter"
       :listed_twice(id) => "{id} is listed twice"
+      :leader_not_a_voter(id) => "{id} can't lead, since it isn't one of the goal's voters"
     }
   }
 }

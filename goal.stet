@@ -3,15 +3,24 @@
 part of configuration
 
 // A goal names every member that should remain. Any other is removed, even a learner.
-pub type Goal { pub readonly voters: Set<Id>, pub readonly learners: Set<Id> }
+pub type Goal {
+  pub readonly voters: Set<Id>,
+  pub readonly learners: Set<Id>,
+  // The voter that should lead. Without one, any voter may.
+  pub readonly leader: Id? = none,
+}
   claim not @voters.is_empty(), "must have a voter"
   claim every id in @learners { not @voters.has(id) }, "can't have a learner that votes"
+  claim if @leader is some(id) { @voters.has(id) }, "can't have a leader that isn't a voter"
 
 pub Goal is Equal
 pub Goal is Json, Bytes
 
-pub fn Goal.new(voters: [Id], learners: [Id] = []) -> Goal fails Invalid {
-  claim succeeds == describes_a_group(voters, learners, [])
+pub fn Goal.new(voters: [Id], learners: [Id] = [], leader: Id? = none) -> Goal fails Invalid {
+  claim succeeds
+    == (describes_a_group(voters, learners, []) and if leader is some(id) { voters.has(id) })
+
+  claim if succeeds { result.leader == leader }
   claim if succeeds {
     every id: Id {
       result.voters.has(id) == voters.has(id) and result.learners.has(id) == learners.has(id)
@@ -19,7 +28,8 @@ pub fn Goal.new(voters: [Id], learners: [Id] = []) -> Goal fails Invalid {
   }
 
   wanted = Configuration(voters, learners)
-  Goal { voters: wanted.voters, learners: wanted.learners }
+  if leader is some(id) and not wanted.voters.has(id) { fail :leader_not_a_voter(id) }
+  Goal { voters: wanted.voters, learners: wanted.learners, leader }
 }
 
 // The configuration that comes after this one on the way to a goal, or none if this is the goal.
