@@ -474,7 +474,7 @@ fn Coordinator.plan(self, goal: Goal) -> Step {
 }
 
 // The best of these to lead next. They take turns, so that one member that looks fit and never
-// takes over can't hold up the change.
+// takes over can't hold up the change, even if it's the goal's leader.
 fn Coordinator.successor(self, candidates: Set<Id>, goal: Goal) -> Id {
   claim candidates.has(result)
   claim every other in candidates { not @is_better_successor(other, result, goal) }
@@ -482,6 +482,7 @@ fn Coordinator.successor(self, candidates: Set<Id>, goal: Goal) -> Id {
   candidates.keys().min_by(
     id => (
       @last_failures.get(id) else 0,
+      goal.leader != id,
       not goal.voters.has(id),
       -(@progress.get(id) else 0),
       id[..],
@@ -512,9 +513,11 @@ pub spec fn Coordinator.keeps_its_vote(self, id: Str, next: Configuration) -> Bo
   @configuration.is_voter(id) and next.is_voter(id)
 }
 
-// An earlier last failure counts first, then a vote in the goal, a longer log, and the name.
+// An earlier last failure counts first, then being the goal's leader, a vote in the goal, a longer
+// log, and the name.
 pub spec fn Coordinator.is_better_successor(self, a: Str, b: Str, goal: Goal) -> Bool {
   if @last_failure(a) != @last_failure(b) { return @last_failure(a) < @last_failure(b) }
+  if (goal.leader == a) != (goal.leader == b) { return goal.leader == a }
   if goal.voters.has(a) != goal.voters.has(b) { return goal.voters.has(a) }
   a_holds = @progress.get(a) else 0
   b_holds = @progress.get(b) else 0
