@@ -20,8 +20,8 @@ pub type Step =
   | give_up(Id)
   // Do nothing, and ask again after the next report.
   | wait(Reason)
-  // The goal is committed. Members that it leaves out can be shut down, once the log has confirmed
-  // that this is still the leader.
+  // The goal is committed, and names this leader or none. Members that it leaves out can be shut
+  // down, once the log has confirmed that this is still the leader.
   | done
 
 pub Step is Shown {
@@ -358,10 +358,11 @@ pub fn Coordinator.next_step(edit self, goal: Goal) -> Step {
   }
 
   claim (result is :done)
-    == ((old self).is_settled()
-      and is_at(@configuration, goal)
-      and goal.voters.has(@leader)
-      and @configuration.has_quorum((old self).ready()))
+    == ((old self).has_finished_the_change(goal)
+      and (goal.leader is none or goal.leader == @leader))
+
+  // Nobody reboots a leader on its own word, when they've asked for another.
+  claim if result is :done and goal.leader is some(named) { named == @leader }
 
   // Every asking starts the patience of a learner that's due a vote, and forgets anyone else's.
   claim if @timing is not none {
@@ -398,10 +399,17 @@ fn Coordinator.plan(self, goal: Goal) -> Step {
   // A rest only holds up a handoff, and is only the reason when nothing else does.
   claim if @configuration.next_toward(goal) returns next {
     (result is :hand_over(_) | :wait(:resting(_)))
-      == (@is_settled()
-        and not @keeps_its_vote(@leader, next else @configuration)
-        and @is_ready_for(@configuration))
+      == ((@is_settled()
+          and not @keeps_its_vote(@leader, next else @configuration)
+          and @is_ready_for(@configuration))
+        or (goal.leader is some(named)
+          and @is_to_make_way_for(named, goal)
+          and @ready().has(named)))
   }
+
+  // The goal's leader is only waited for once nothing else is left to do.
+  claim (result is :wait(:unfit_to_lead(_, _)))
+    == (goal.leader is some(named) and @is_to_make_way_for(named, goal) and not @ready().has(named))
 
   claim if result is :hand_over(_) { not @is_resting() }
 
@@ -417,11 +425,16 @@ fn Coordinator.plan(self, goal: Goal) -> Step {
       and @configuration.has_quorum(@healthy)
       and any id: Id { @is_overdue(id, goal) })
 
-  // Of the fit members that keep their votes, none would be a better successor.
+  // A leader that keeps its vote only hands over to the goal's leader. For any other, none of the
+  // fit members that keep their votes would be a better successor.
   claim if result is :hand_over(id) and @configuration.next_toward(goal) returns next {
-    every other: Id {
-      if @ready().has(other) and @keeps_its_vote(other, next else @configuration) {
-        not @is_better_successor(other, id, goal)
+    if @keeps_its_vote(@leader, next else @configuration) {
+      goal.leader == id
+    } else {
+      every other: Id {
+        if @ready().has(other) and @keeps_its_vote(other, next else @configuration) {
+          not @is_better_successor(other, id, goal)
+        }
       }
     }
   }
@@ -468,9 +481,19 @@ fn Coordinator.plan(self, goal: Goal) -> Step {
     return :wait(reason)
   }
 
-  if lasting.has(@leader) { return :done }
+  if lasting.has(@leader) { return @last_step(goal) }
   if @rest_ends_at() is some(until) { return :wait(:resting(until)) }
   :hand_over(@successor(lasting.intersection(ready), goal))
+}
+
+// What's left once the goal's members are committed. Only the goal's leader will do as a successor.
+fn Coordinator.last_step(self, goal: Goal) -> Step {
+  named = goal.leader else return :done
+  if named == @leader { return :done }
+  if not @healthy.has(named) { return :wait(:unfit_to_lead(named, :unhealthy)) }
+  if not @is_caught_up(named) { return :wait(:unfit_to_lead(named, :behind)) }
+  if @rest_ends_at() is some(until) { return :wait(:resting(until)) }
+  :hand_over(named)
 }
 
 // The best of these to lead next. They take turns, so that one member that looks fit and never
@@ -507,6 +530,19 @@ fn Coordinator.unfinished_business(self) -> Reason? {
 // No step is under way, and the configuration and an entry of this leader's are both committed.
 pub spec fn Coordinator.is_settled(self) -> Bool {
   @state is :idle and @commit_index >= @configured_at and @commit_index >= @term_start
+}
+
+// The goal's members are committed, the leader is one of its voters, and a quorum is ready.
+pub spec fn Coordinator.has_finished_the_change(self, goal: Goal) -> Bool {
+  @is_settled()
+    and is_at(@configuration, goal)
+    and goal.voters.has(@leader)
+    and @configuration.has_quorum(@ready())
+}
+
+// All that's left is for this other member to lead.
+pub spec fn Coordinator.is_to_make_way_for(self, named: Str, goal: Goal) -> Bool {
+  @has_finished_the_change(goal) and named != @leader
 }
 
 pub spec fn Coordinator.keeps_its_vote(self, id: Str, next: Configuration) -> Bool {
@@ -613,6 +649,8 @@ pub spec fn Coordinator.bears_out(self, reason: Reason, goal: Goal) -> Bool {
     :overdue(learners) => learners.size > 0
       and (every id: Id { learners.has(id) == @is_overdue(id, goal) })
       and every id, standing in learners { @has_standing(id, standing) }
+    :unfit_to_lead(id, :unhealthy) => goal.leader == id and not @healthy.has(id)
+    :unfit_to_lead(id, :behind) => goal.leader == id and @healthy.has(id) and not @is_caught_up(id)
   }
 }
 

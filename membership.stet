@@ -22,5 +22,6 @@ pub type Setting = timing.Setting
 pub type InvalidTiming = timing.InvalidTiming
 pub type Reason = waiting.Reason
 pub type Standing = waiting.Standing
+pub type Unfitness = waiting.Unfitness
 pub type Step = coordinator.Step
 pub type Coordinator = coordinator.Coordinator

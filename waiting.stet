@@ -28,6 +28,11 @@ pub type Reason =
   | overdue(Map<Id, Standing>)
   // A handoff is next, and the rest after the last one that failed lasts until this time.
   | resting(until: Deadline)
+  // The goal's members are committed, and this one, which is to lead, can't take over yet.
+  | unfit_to_lead(Id, Unfitness)
+
+// What's wrong with the member that's to lead. If both are, it's unhealthy.
+pub type Unfitness = unhealthy | behind
 
 // How an overdue learner is doing. `entries_behind` is counted from the commit index.
 pub data Standing { is_healthy: Bool, entries_behind: Index }
@@ -56,6 +61,8 @@ pub Reason is Shown {
         "overdue for a vote: {described.join(", ")}"
       }
       :resting(until) => "resting until {until} after a failed handoff"
+      :unfit_to_lead(id, :unhealthy) => "{id}, which is to lead, isn't healthy"
+      :unfit_to_lead(id, :behind) => "{id}, which is to lead, is behind"
     }
   }
 }

@@ -1,7 +1,9 @@
 // A goal that names its leader, as the user sees it.
 
-import membership { Configuration, Coordinator, Goal, Id, Index }
+import membership { Configuration, Coordinator, Goal, Id, Index, Timing }
 
+fn trio() -> Configuration { Configuration(["a", "b", "c"]) }
+fn led_by(leader: Id?) -> Goal { Goal(["a", "b", "c"], leader: leader) }
 fn a_leaving() -> Configuration { Configuration(["b", "c", "d"], outgoing: ["a", "b", "c"]) }
 fn without_a(leader: Id?) -> Goal { Goal(["b", "c", "d"], leader: leader) }
 
@@ -23,10 +25,10 @@ fn leading(latest: Configuration) -> Coordinator {
 }
 
 test "a departing leader prefers the named member to one with a longer log" {
-  (named, successor) = each((some("d"), "d"), (none, "b"))
+  (goal, successor) = each((without_a("d"), "d"), (without_a(none), "b"))
   var coordinator = leading(a_leaving())
   coordinator.report_progress("b", 45)
-  expect coordinator.next_step(without_a(named.map(id => copy id))) == :hand_over(successor)
+  expect coordinator.next_step(goal) == :hand_over(successor)
 }
 
 test "a departing leader doesn't wait for a named member that's unhealthy or behind" {
@@ -58,4 +60,128 @@ test "the named member isn't a successor unless the next configuration keeps its
 test "a leader that's named still hands over if the joint stage takes its vote" {
   var coordinator = leading(a_leaving())
   expect coordinator.next_step(Goal(["a", "c"], leader: "a")) == :hand_over("c")
+}
+
+test "leadership moves to the named member, and only its coordinator is done" {
+  var coordinator = leading(trio())
+  expect coordinator.next_step(led_by("c")) == :hand_over("c")
+  expect coordinator.next_step(led_by("c")) == :wait(:handing_over("c"))
+
+  var successor = Coordinator("c", trio(), latest_at: 40, term_start: 42)
+  expect successor.next_step(led_by("c")) == :wait(:new_leader)
+  replicate(edit successor, "a b", 42)
+  expect successor.next_step(led_by("c")) == :done
+}
+
+test "a leader is done at once if the goal names it, or nobody" {
+  var coordinator = leading(trio())
+  expect coordinator.next_step(each(led_by("a"), led_by(none))) == :done
+}
+
+test "a named member that's unhealthy is waited for, until the name is dropped or changed" {
+  var coordinator = leading(trio())
+  coordinator.report_health("c", false)
+  coordinator.report_progress("c", each(41, 0))
+  expect coordinator.next_step(led_by("c")) == :wait(:unfit_to_lead("c", :unhealthy))
+  expect coordinator.next_step(led_by(none)) == :done
+  expect coordinator.next_step(led_by("b")) == :hand_over("b")
+}
+
+test "a named member that's behind is waited for" {
+  var coordinator = leading(trio())
+  replicate(edit coordinator, "b", 500)
+  coordinator.report_progress("c", 399)
+  expect coordinator.next_step(led_by("c")) == :wait(:unfit_to_lead("c", :behind))
+  coordinator.report_progress("c", 400)
+  expect coordinator.next_step(led_by("c")) == :hand_over("c")
+}
+
+test "the other reasons for not being done come before the named member's" {
+  var coordinator = Coordinator("a", trio(), latest_at: 42, term_start: 41)
+  expect coordinator.next_step(led_by("c")) == :wait(:new_leader)
+  coordinator.report_commit_index(41)
+  expect coordinator.next_step(led_by("c")) == :wait(:uncommitted_change)
+  coordinator.report_commit_index(42)
+  expect coordinator.next_step(led_by("c")) is :wait(:no_quorum(_, _))
+  coordinator.report_health("b", true)
+  expect "{coordinator.next_step(led_by("c"))}" == "waiting for b to catch up"
+  coordinator.report_progress("b", 42)
+  expect "{coordinator.next_step(led_by("c"))}" == "c, which is to lead, isn't healthy"
+  coordinator.report_committed(a_leaving(), 43)
+  expect coordinator.next_step(led_by("c")) == :wait(:unexpected_change(43))
+}
+
+test "a change goes on without the named member, which takes over once it's back" {
+  goal = without_a("d")
+  var coordinator = leading(a_leaving())
+  coordinator.report_progress("b", 45)
+  coordinator.report_health("d", false)
+  expect coordinator.next_step(goal) == :hand_over("b")
+
+  var successor = Coordinator("b", a_leaving(), latest_at: 40, term_start: 46)
+  replicate(edit successor, "a c", 46)
+  expect successor.next_step(goal) == :propose(Configuration(["b", "c", "d"]))
+  successor.report_committed(Configuration(["b", "c", "d"]), 47)
+  replicate(edit successor, "c", 47)
+  expect successor.next_step(goal) == :wait(:unfit_to_lead("d", :unhealthy))
+  replicate(edit successor, "d", 47)
+  expect successor.next_step(goal) == :hand_over("d")
+}
+
+test "a leader that keeps its vote finishes the change before it hands over" {
+  goal = Goal(["a", "b", "d"], leader: "b")
+  var coordinator = leading(Configuration(["a", "b", "c"], ["d"]))
+  stops = [
+    Configuration(["a", "b", "d"], outgoing: ["a", "b", "c"]),
+    Configuration(["a", "b", "d"]),
+  ]
+  for at, stop in stops {
+    expect coordinator.next_step(goal) == :propose(stop)
+    coordinator.report_committed(stop, 42 + at)
+    replicate(edit coordinator, "b c d", 42 + at)
+  }
+
+  expect coordinator.next_step(goal) == :hand_over("b")
+}
+
+test "at the goal no other member will do, however often the handoff fails" {
+  var coordinator = leading(trio())
+  for _ in 0..3 {
+    expect coordinator.next_step(led_by("c")) == :hand_over("c")
+    coordinator.report_handoff_failed()
+  }
+}
+
+test "a handoff that's under way isn't ended by changing or dropping the name" {
+  var coordinator = leading(trio())
+  expect coordinator.next_step(led_by("c")) == :hand_over("c")
+  goal = each(led_by("a"), led_by("b"), led_by(none))
+  expect coordinator.next_step(goal) == :wait(:handing_over("c"))
+}
+
+test "a leader that has no vote doesn't wait for the named member, even at the goal" {
+  goal = Goal(["b", "c", "d"], ["a"], leader: "d")
+  (is_healthy, successor) = each((true, "d"), (false, "b"))
+  var coordinator = leading(Configuration(["b", "c", "d"], ["a"]))
+  coordinator.report_health("d", is_healthy)
+  expect coordinator.next_step(goal) == :hand_over(successor)
+}
+
+test "with timing, a handoff to the named member has a limit and a rest, and silence counts" {
+  var coordinator = Coordinator.with_timing("a", trio(), 40, term_start: 41, now: 0, Timing())
+  replicate(edit coordinator, "b c", 41)
+  expect coordinator.next_step(led_by("c")) == :hand_over("c")
+  coordinator.report_time(1000)
+  expect coordinator.next_step(led_by("c")) == :give_up("c")
+  expect coordinator.next_step(led_by("c")) == :wait(:resting(6000))
+  expect coordinator.next_step(led_by("b")) == :wait(:resting(6000))
+  expect coordinator.next_step(led_by("a")) == :done
+
+  coordinator.report_time(5999)
+  replicate(edit coordinator, "b", 41)
+  expect coordinator.next_step(led_by("c")) == :wait(:unfit_to_lead("c", :unhealthy))
+  replicate(edit coordinator, "c", 41)
+  expect coordinator.next_step(led_by("c")) == :wait(:resting(6000))
+  coordinator.report_time(6000)
+  expect coordinator.next_step(led_by("c")) == :hand_over("c")
 }
