@@ -1,7 +1,8 @@
 // Runs the package inside a small Raft, through elections, partitions, crashes, wrong health
 // reports and changes of mind. A message may be lost, repeated, or delayed past later ones. The
 // log may refuse a proposal, a commit may be reported late or more than once, and a learner may
-// lose its disk. The coordinators run both with timing and without.
+// lose its disk. The coordinators run both with timing and without, and half of the goals name a
+// leader.
 
 import membership { Configuration, Coordinator, Goal, Id, Index, Time, Timing }
 import random
@@ -304,6 +305,7 @@ fn Cluster.expect_to_survive_a_loss(self) {
 // Once a leader is done, members get shut down. So no change that an earlier leader left behind may
 // still be able to take effect.
 fn Cluster.expect_done(self, leader: Str, goal: Goal) {
+  if goal.leader is some(named) { expect leader == named }
   node = @nodes[leader]
   wanted = Configuration(goal.voters.keys(), goal.learners.keys())
   expect latest(node.log[..node.commit_index])?.0 == wanted
@@ -346,7 +348,14 @@ fn Cluster.steer(edit self, leader: Str, goal: Goal, log_refuses: Bool = false) 
     }
     :hand_over(successor) => {
       leadership.is_handing_over = true
-      @taken.increment("handoff")
+      is_at_goal = current == Configuration(goal.voters.keys(), goal.learners.keys())
+      if is_at_goal and current.is_voter(leader) {
+        expect goal.leader == successor
+        @taken.increment("handoff at the goal")
+      } else {
+        @taken.increment("handoff")
+      }
+
       @replicate(leader, successor, 1000)
       @send(leader, successor, :take_over)
     }
@@ -360,6 +369,7 @@ fn Cluster.steer(edit self, leader: Str, goal: Goal, log_refuses: Bool = false) 
       if reason is :not_steady(_, _) { @taken.increment("not steady") }
       if reason is :overdue(_) { @taken.increment("overdue") }
       if reason is :resting(_) { @taken.increment("resting") }
+      if reason is :unfit_to_lead(_, _) { @taken.increment("unfit to lead") }
     }
     :done => {
       @expect_done(leader, goal)
@@ -396,11 +406,16 @@ fn Cluster.report_health(edit self, leader: Str, healthy: [Id]) {
   for id in names { leadership.coordinator.report_health(id, healthy.has(id)) }
 }
 
+fn random_leader(edit rng: random.Rng, voters: [Id]) -> Id? {
+  if rng.below(2) == 0 { voters[rng.below(voters.size)] } else { none }
+}
+
 fn random_goal(edit rng: random.Rng) -> Goal {
   var pool = copy names
   rng.shuffle(edit pool)
   voter_count = 1 + rng.below(4)
-  Goal(pool[..voter_count], pool[voter_count..voter_count + rng.below(2)])
+  leader = random_leader(edit rng, pool[..voter_count])
+  Goal(pool[..voter_count], pool[voter_count..voter_count + rng.below(2)], leader)
 }
 
 // Moves each message on, with faults. None passes between the members that are cut off and the
@@ -435,8 +450,10 @@ fn Cluster.deliver_all(edit self, lost: [Id] = []) {
 
 // Any leader may act, including one that has been replaced and doesn't know it.
 fn Cluster.suffer(edit self, edit rng: random.Rng) {
-  // With few goals, they often go back to the old voters during the joint stage.
-  goals = [Goal(["a", "b", "c"]), random_goal(edit rng), random_goal(edit rng)]
+  // With few goals, they often go back to the old voters during the joint stage. The faults seldom
+  // let a change finish, so it's mostly the first goal that has only its leader left to change.
+  first = Goal(names[..3], leader: random_leader(edit rng, names[..3]))
+  goals = [first, random_goal(edit rng), random_goal(edit rng)]
   var goal = 0, cut_off = List<Id>()
   for _ in 0..600 {
     if rng.below(15) == 0 { cut_off = names.filter(_ => rng.below(5) == 0) }
@@ -696,6 +713,7 @@ test "the runs take every kind of step, many times" {
   }
 
   for kind in ["learners", "enter", "leave", "undo", "handoff"] { expect taken[kind] >= 20 }
+  for kind in ["handoff at the goal", "unfit to lead"] { expect taken[kind] >= 20 }
   for fault in ["late progress", "failed handoff", "refusal", "new coordinator", "lost disk"] {
     expect taken[fault] >= 20
   }

@@ -1,5 +1,6 @@
 // Compares a coordinator that keeps time with a slow model, which remembers every millisecond. For
-// the rules that aren't about time, the model asks a new coordinator that has no timing.
+// the rules that aren't about time or a named leader, the model asks a new coordinator that has no
+// timing, with a goal that names nobody.
 
 import membership { Configuration, Coordinator, Goal, Id, Index, Standing, Step, Time, Timing }
 import random
@@ -36,9 +37,12 @@ fn Model.is_healthy(self, id: Str) -> Bool {
 
 fn Model.held(self, id: Str) -> Index { @progress.get(id) else 0 }
 
+fn Model.is_caught_up(self, id: Str) -> Bool {
+  @held(id) >= @configured_at and @commit_index - @held(id) <= max_lag
+}
+
 fn Model.is_fit_learner(self, id: Str) -> Bool {
-  is_caught_up = @held(id) >= @configured_at and @commit_index - @held(id) <= max_lag
-  @configuration.learners.has(id) and @is_healthy(id) and is_caught_up
+  @configuration.learners.has(id) and @is_healthy(id) and @is_caught_up(id)
 }
 
 fn Model.note_lapses(edit self) {
@@ -90,7 +94,11 @@ fn Model.step_without_timing(self, goal: Goal, if_all_were_ready: Bool = false) 
     untimed.report_progress(id, if if_all_were_ready { @commit_index } else { @held(id) })
   }
 
-  untimed.next_step(goal)
+  step = untimed.next_step(Goal(goal.voters.keys(), goal.learners.keys()))
+  named = goal.leader else return step
+  if step is not :done or named == "a" { return step }
+  if @is_healthy(named) and @is_caught_up(named) { return :hand_over(named) }
+  :wait(:unfit_to_lead(named, if @is_healthy(named) { :behind } else { :unhealthy }))
 }
 
 fn Model.next_step(edit self, goal: Goal) -> Step {
@@ -131,8 +139,13 @@ fn ask(edit coordinator: Coordinator, edit model: Model, goal: Goal) -> Step {
   step = coordinator.next_step(goal)
   expected = model.next_step(goal)
 
-  // The model doesn't know whose turn it is to be the successor.
-  if expected is :hand_over(_) { expect step is :hand_over(_) } else { expect step == expected }
+  // The model doesn't know whose turn it is to succeed a leader that's departing.
+  if expected is :hand_over(_) and model.configuration.is_joint() {
+    expect step is :hand_over(_)
+  } else {
+    expect step == expected
+  }
+
   match step {
     :propose(next) => model.proposal = next
     :hand_over(id) => {
@@ -205,6 +218,10 @@ fn run(seed: u64) -> List<Step> {
     Goal(["a", "b", "d"], ["e"]),
     Goal(["a", "d", "e"]),
     Goal(["b", "d", "e"]),
+    Goal(["a", "b", "c"], ["d", "e"], leader: "c"),
+    Goal(["a", "d", "e"], leader: "a"),
+    Goal(["a", "d", "e"], leader: "d"),
+    Goal(["b", "d", "e"], leader: "e"),
   ]
 
   first = Configuration(["a", "b", "c"], ["d", "e"])
@@ -226,7 +243,7 @@ test "a coordinator that keeps time agrees with the model" (seed: u64) {
   _ = run(seed)
 }
 
-test "the runs get every answer that's about time, many times" {
+test "the runs get every answer that's about time or a named leader, many times" {
   set_time_limit(120s)
   var steps = List<Step>()
   for seed in 0..100 { steps.append(run(u64(seed))) }
@@ -235,4 +252,6 @@ test "the runs get every answer that's about time, many times" {
   expect steps.count(step => step is :wait(:resting(_))) >= 50
   expect steps.count(step => step is :wait(:not_steady(ids, _)) and ids.size == 2) >= 50
   expect steps.count(step => step is :wait(:overdue(learners)) and learners.size == 2) >= 50
+  expect steps.count(step => step is :wait(:unfit_to_lead(_, :unhealthy))) >= 50
+  expect steps.count(step => step is :wait(:unfit_to_lead(_, :behind))) >= 50
 }
