@@ -657,3 +657,17 @@ pub spec fn Coordinator.bears_out(self, reason: Reason, goal: Goal) -> Bool {
 pub spec fn Coordinator.is_due_a_vote(self, id: Str, goal: Goal) -> Bool {
   @configuration.learners.has(id) and goal.voters.has(id)
 }
+
+// Naming a leader never holds up or alters a change of members. It only decides who succeeds a
+// departing leader, and what comes in place of `:done`.
+pub proof fn a_name_holds_up_no_change(coordinator: Coordinator, unnamed: Goal, named: Goal) {
+  require unnamed.leader is none
+  require identical(named.voters, unnamed.voters), identical(named.learners, unnamed.learners)
+  claim if coordinator.plan(unnamed) returns before and coordinator.plan(named) returns after {
+    match before {
+      :propose(_) | :give_up(_) | :wait(_) => identical(after, before)
+      :hand_over(_) => after is :hand_over(_)
+      :done => after is :done | :hand_over(_) | :wait(:unfit_to_lead(_, _) | :resting(_))
+    }
+  }
+}

@@ -1,5 +1,7 @@
 // Rules about several calls. This file is only here for its proofs, and users can't import it.
 
+import bytes
+import json
 import ./configuration { Configuration, Goal, Id, Index, is_at, quorums_overlap }
 import ./coordinator { Coordinator, Step }
 import ./timing { Deadline, Time, Timing }
@@ -209,4 +211,10 @@ pub fn after_three_changes(start: Configuration, goal: Goal) -> Configuration {
   first = start.next_toward(goal) else return start
   second = first.next_toward(goal) else return first
   second.next_toward(goal) else second
+}
+
+// A goal that's stored reads back whole, leader and all.
+pub proof fn reads_back(goal: Goal) {
+  claim json.try_decode<Goal>(json.encode(goal)) == goal
+  claim bytes.try_decode<Goal>(bytes.encode(goal)) == goal
 }
