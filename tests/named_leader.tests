@@ -185,3 +185,13 @@ test "with timing, a handoff to the named member has a limit and a rest, and sil
   coordinator.report_time(6000)
   expect coordinator.next_step(led_by("c")) == :hand_over("c")
 }
+
+test "in a group far larger than any real one, the last voter can be named" {
+  voters = List.filled_by(40_000, n => "v{n}")
+  goal = Goal(voters, leader: "v39999")
+  var departing = leading(Configuration(voters, outgoing: ["a"]))
+  expect departing.next_step(goal) == :hand_over("v39999")
+
+  var staying = leading(Configuration(["a"] + voters))
+  expect staying.next_step(Goal(["a"] + voters, leader: "v39999")) == :hand_over("v39999")
+}
