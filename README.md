@@ -8,6 +8,8 @@ A change takes at most three entries in your log:
 2. Once they've all caught up, the group enters the joint stage, in which every decision needs a majority of the old voters and a majority of the new. A leader that's departing hands over here.
 3. The old voters are dropped.
 
+A goal can also say [who should lead](#choosing-the-leader), which takes no entry.
+
 ## Start
 
 Add it to your project with `stet add PATH/TO/THIS/FOLDER local/membership`.
@@ -50,10 +52,10 @@ A leader makes one `Coordinator` when it's elected, and drops it when it steps d
 | `report_commit_index(index)` | When the commit index moves. |
 | `report_committed(configuration, index)` | When a configuration commits. |
 | `report_not_appended()` | If the log refused a proposal. Never for one that's only slow to commit. |
-| `report_handoff_failed()` | When you give up on a handoff yourself, usually after an election timeout. There's no need after `:give_up`. The next one goes to another member if it can. |
+| `report_handoff_failed()` | When you give up on a handoff yourself, usually after an election timeout. There's no need after `:give_up`. During a change, the next one goes to another member if it can. |
 | `next_step(goal)` | After any report, or on a timer. Carry out what it returns, since a step is only returned once. |
 
-`Goal(voters, learners: [])` names **every** member that should remain, so list any read replicas as its learners. You may change the goal at any time. To cancel a change, go back to the old voters.
+`Goal(voters, learners: [], leader: none)` names **every** member that should remain, so list any read replicas as its learners. It fails with `:leader_not_a_voter(id)` if `leader` isn't one of its voters. You may change the goal at any time. To cancel a change, go back to the old voters.
 
 A member is *caught up* if it has the current configuration's entry and an entry of this leader's, and is at most `max_lag` entries behind the commit index. Set that to what a follower can take in well within an election timeout.
 
@@ -63,7 +65,7 @@ A member is *caught up* if it has the current configuration's entry and an entry
 | `:hand_over(id)` | Stop taking writes, send that member the rest of the log, and tell it to start an election. |
 | `:give_up(id)` | Only with timing. Stop the handoff to that member, and take writes again. |
 | `:wait(reason)` | Nothing yet. |
-| `:done` | The goal is committed. Confirm that you're still the leader, as you would for a read, and then shut down the members that it leaves out. A leader that has just been replaced can't tell from its health reports. |
+| `:done` | The goal is committed, and names this leader or none. Confirm that you're still the leader, as you would for a read, and then shut down the members that it leaves out. A leader that has just been replaced can't tell from its health reports. |
 
 | Reason | What it means |
 |-|-|
@@ -76,9 +78,35 @@ A member is *caught up* if it has the current configuration's entry and an entry
 | `:not_steady(ids, until)` | Only with timing. These newcomers are all that holds up the joint stage, and without a break they'll all be steady at that time. |
 | `:overdue(learners)` | Only with timing. These have been due a vote for too long. It maps each name to a `Standing { is_healthy, entries_behind }`. |
 | `:resting(until)` | Only with timing. The rest after a failed handoff is all that holds up the next one. |
+| `:unfit_to_lead(id, unfitness)` | All that's left is for the goal's leader to take over, and it's `:unhealthy` or `:behind` (`:unhealthy`, if both). |
 | `:unexpected_change(index)` | A configuration was committed that this coordinator didn't propose. Make a new coordinator from the log. |
 
 Steps, reasons and configurations print as text. A `Configuration` and a `Goal` can be written as JSON or bytes, and are checked when they're read.
+
+## Choosing the leader
+
+To move leadership off a before you reboot it, keep the same members and name another voter. Nobody loses a vote.
+
+```stet
+goal = Goal(["a", "b", "c"], leader: "c")
+
+coordinator.next_step(goal)  // On a, this is :hand_over("c").
+successor.next_step(goal)    // On c, this is :done once its first entry has committed.
+```
+
+1. Give that goal to every member, **before** a hands over. If c still has a goal that names a, it hands back.
+2. Carry out a's steps. If c is unhealthy or behind, the reason is `:unfit_to_lead`, and you can wait or name b.
+3. Wait for `:done`, which only c's coordinator says, and confirm that c still leads.
+4. Check that the group can spare a, with `configuration.has_quorum(ids)` of the other members that are up and caught up. `:done` doesn't say that, since a may be part of its quorum.
+5. Reboot a. Afterward, drop the name, or keep it to have leadership return to c after any election.
+
+The name also works with a change of members:
+
+- **A leader that keeps its vote** finishes the change first. It then hands over to the named member and no other, however often that fails. With timing, the limit and the rest apply as they do to any handoff.
+- **A leader that's losing its vote, or has none,** prefers the named member, if that's a voter that stays. If the member is unhealthy or behind, or it's another's turn after a failed handoff, someone else takes over and hands on to it at the end.
+- **You can change or drop the name at any asking.** A handoff that's under way still lasts until it fails or is given up.
+
+The name is kept in JSON and bytes, and goals that were stored before there were names read as naming nobody. **Upgrade every member before you share a goal that this version wrote.** An earlier version ignores the name in JSON, and refuses the bytes, even of a goal that names nobody.
 
 ## Timing
 
@@ -139,13 +167,19 @@ These hold for one coordinator of any group, with timing or without, given what 
 - If you report a committed configuration that's neither the pending proposal, the current entry nor an earlier one, the coordinator answers `:unexpected_change` for good, even during a handoff.
 
 **Handoffs**
-- A leader never proposes to lose its vote. It only hands over if it has no vote, or would lose it in the next configuration.
-- The successor is a ready voter that the next configuration keeps, and the first of those in the order that NOTES.md gives.
+- A leader never proposes to lose its vote. It only hands over if it has no vote, would lose it in the next configuration, or has finished the change and isn't the named leader.
+- The successor is a ready voter that the next configuration keeps. After a leader that keeps its vote, it's the named one. Otherwise it's the first of those in the order that NOTES.md gives.
+
+**A named leader**
+- When a goal names a leader, only that member's coordinator says `:done`.
+- Naming a leader changes no proposal, reason or `:give_up` that the goal would get without the name, and never holds up a departing leader's handoff.
+- Where another leader would have said `:done`, it hands over to the named member if that's ready and there's no rest. It answers `:unfit_to_lead` exactly when that member isn't ready, and says rightly what's wrong.
+- A goal reads back from JSON and from bytes equal to itself.
 
 **Progress**
-- A step is taken whenever the rules above, and those for timing below, allow it. So a voter that's down or behind only holds it up if a quorum needs that voter, and a learner only if it's due a vote.
+- A step is taken whenever the rules above, and those for timing below, allow it. So a voter that's down or behind only holds it up if a quorum needs that voter or it's the named leader and the change is finished, and a learner only if it's due a vote.
 - No goal is more than three configurations away. Each of them includes everyone that the goal names, and no other learner. `members()` is exactly the voters of both sets and the learners.
-- `:done` is returned exactly when the goal is committed, no step is under way, the coordinator hasn't stopped, the leader is a voter that has committed an entry of its own, and the ready members are a quorum.
+- `:done` is returned exactly when the goal is committed, no step is under way, the coordinator hasn't stopped, the leader is a voter that has committed an entry of its own, the goal names that leader or none, and the ready members are a quorum.
 - A reason for waiting is true. One about members names at least one, and only those that are at fault and have a vote or are due one.
 
 **Timing**
@@ -158,15 +192,15 @@ These hold for one coordinator of any group, with timing or without, given what 
 - Time never ends a pending proposal or restarts a stopped coordinator. A time that isn't later, or that's reported without timing, changes nothing.
 - `Timing` accepts exactly the settings described above.
 
-`next_step` never panics. `Configuration` and `Goal` accept exactly the lists that have a voter, repeat no name, and have no learner that votes.
+`next_step` never panics. `Configuration` and `Goal` accept exactly the lists that have a voter, repeat no name, and have no learner that votes, so long as any leader that's named is one of the voters.
 
 **Where the proofs stop.** They don't cover your log or its elections, or what passes from one leader to the next. Nothing can check that your reports are true, or that the leader hasn't been replaced since you made them. A proposal is recognized by its members and an index beyond that commit index, so the coordinator can't tell it from an equal configuration that something else appended there.
 
 ## What's only tested
 
-- That a whole group stays safe across leaders, and reaches its goal once the faults end. tests/raft.tests runs the package in a small Raft of six machines. It has partitions, leaders that crash, wrong health reports, changing goals, refused proposals, commits that are reported late or twice, messages that are lost, repeated or delayed, and learners that lose their disks. It runs both with timing and without. It also checks that during a change, somebody could be elected without any one machine that the quorums can spare.
+- That a whole group stays safe across leaders, and reaches its goal once the faults end. tests/raft.tests runs the package in a small Raft of six machines. It has partitions, leaders that crash, wrong health reports, changing goals, named leaders, refused proposals, commits that are reported late or twice, messages that are lost, repeated or delayed, and learners that lose their disks. It runs both with timing and without. It also checks that during a change, somebody could be elected without any one machine that the quorums can spare.
 - That the timing rules together give the answers described here. tests/timing_model.tests compares them with a model that remembers every millisecond.
-- Which reason is given when several are true, apart from `:overdue` and `:resting`, and that mending the members that the reasons name clears the way.
-- Which error a bad list of names or a bad setting gets, the defaults of `max_lag` and the settings, and the text, JSON and bytes forms.
+- Which reason is given when several are true, apart from `:overdue`, `:resting` and `:unfit_to_lead`, and that mending the members that the reasons name clears the way.
+- Which error a bad list of names or a bad setting gets, the defaults of `max_lag` and the settings, the text, JSON and bytes forms, and that goals stored by an earlier version still read.
 
 That indexes aren't negative, that `term_start` is at least 1, and that `max_lag` is from 0 to 2^56, is checked at run time, by a panic.
