@@ -168,33 +168,33 @@ These hold for one coordinator of any group, with timing or without, given what 
 
 **Handoffs**
 - A leader never proposes to lose its vote. It only hands over if it has no vote, would lose it in the next configuration, or has finished the change and isn't the named leader.
-- The successor is a ready voter that the next configuration keeps. After a leader that keeps its vote, it's the named one. Otherwise it's the first of those in the order that NOTES.md gives.
+- The successor is a ready voter that the next configuration keeps. A leader that keeps its vote only hands over to the named leader. Any other chooses in the order that NOTES.md gives.
 
 **A named leader**
 - When a goal names a leader, only that member's coordinator says `:done`.
-- Naming a leader changes no proposal, reason or `:give_up` that the goal would get without the name, and never holds up a departing leader's handoff.
-- Where another leader would have said `:done`, it hands over to the named member if that's ready and there's no rest. It answers `:unfit_to_lead` exactly when that member isn't ready, and says rightly what's wrong.
+- At any one asking, the name only changes who succeeds a departing leader, and what comes in place of `:done`. It can still delay later steps: they wait for a handoff to the named member, and if that fails, the next handoff waits out the rest.
+- In place of `:done`, a leader that isn't the named member hands over to it, after any rest. If that member isn't ready, and only then, the reason is `:unfit_to_lead`, with what's wrong.
 - A goal reads back from JSON and from bytes equal to itself.
 
 **Progress**
-- A step is taken whenever the rules above, and those for timing below, allow it. So a voter that's down or behind only holds it up if a quorum needs that voter or it's the named leader and the change is finished, and a learner only if it's due a vote.
+- A step is taken whenever the rules above, and those for timing below, allow it. So a member that's down or behind only holds one up if a quorum needs it, it's a learner that's due a vote, or it's the named leader and the change is finished.
 - No goal is more than three configurations away. Each of them includes everyone that the goal names, and no other learner. `members()` is exactly the voters of both sets and the learners.
 - `:done` is returned exactly when the goal is committed, no step is under way, the coordinator hasn't stopped, the leader is a voter that has committed an entry of its own, the goal names that leader or none, and the ready members are a quorum.
 - A reason for waiting is true. One about members names at least one, and only those that are at fault and have a vote or are due one.
 
 **Timing**
-- Whatever calls you make, nobody gets a vote who at any time in the last steady time was unhealthy, silent or not a learner, or was behind as the time moved on. Nothing else starts its steady time again.
+- Whatever calls you make, a member only gets a vote after a whole steady time without a break. A break is being unhealthy, silent or not a learner, or being behind as the time moves on, and nothing else is one.
 - Whatever calls you make, no handoff starts during a rest, which doubles as described.
 - Time takes a member's health exactly when its silence ends, and never takes the leader's.
 - `:give_up` is returned exactly when a handoff that's under way has lasted the limit. It names the successor, and counts as one failure.
 - `:overdue` is returned exactly when a learner is overdue, the present voters have a healthy majority, and none of `:new_leader`, `:uncommitted_change`, `:handing_over` and `:unexpected_change` applies. It names just the overdue learners, with the right numbers. The times in `:not_steady` and `:resting` are exact.
-- With no step under way and its leader's first entry committed, a group whose voters and newcomers are all ready only waits out a steady time or a rest.
+- If the voters and newcomers are all ready, and none of those four reasons applies, the group only waits out a steady time or a rest.
 - Time never ends a pending proposal or restarts a stopped coordinator. A time that isn't later, or that's reported without timing, changes nothing.
 - `Timing` accepts exactly the settings described above.
 
 `next_step` never panics. `Configuration` and `Goal` accept exactly the lists that have a voter, repeat no name, and have no learner that votes, so long as any leader that's named is one of the voters.
 
-**Where the proofs stop.** They don't cover your log or its elections, or what passes from one leader to the next. Nothing can check that your reports are true, or that the leader hasn't been replaced since you made them. A proposal is recognized by its members and an index beyond that commit index, so the coordinator can't tell it from an equal configuration that something else appended there.
+**Where the proofs stop.** They don't cover your log or its elections, or what passes from one leader to the next. Nothing can check that your reports are true, that every leader is given the same goal, or that the leader hasn't been replaced since you made the reports. A proposal is recognized by its members and an index beyond that commit index, so the coordinator can't tell it from an equal configuration that something else appended there.
 
 ## What's only tested
 
