@@ -1,5 +1,40 @@
 # Reviews
 
+## 2027-01-07, second review, at 85b6fab
+
+**One bug found.**
+
+### Bug: with timing, a healthy group that drops a learner while it adds a voter never finishes
+**Input.** a leads voters a, b, c and learner e, with `Timing()`. The goal is voters a, b, d. Every machine is up and no message is lost. The log is the Raft of tests/raft.tests, which does what the README's "What your log has to do" asks, with election timers added:
+- Every 100 ms, the leader sends its log to `members()`, reports their health and progress, and carries out the next step.
+- A machine that has a log stands for election when it hasn't heard from a leader for 1 to 2 s. It asks the voters of its own configuration.
+- No machine is shut down before `:done`, as the README says.
+
+**The right answer** is `:done` after about 10 s, the steady time. Rule 7 of NOTES.md says that a healthy, caught-up group ends with the members that were asked for.
+
+**What it did.** The first proposal is `voters a, b, c; learners d`. From then on e hears nothing, and keeps standing for election, which deposes the leader each time. In 10 runs of an hour each, d never got its vote, and there were about 1,600 leaders a run. The reason kept going back to `:not_steady`, and was never `:overdue`. The README warns that frequent changes of leader give nobody a vote, but here they come from following its own steps.
+
+It also happens without a learner to drop. From voters a, b, c, ask for a, b, d, and once the joint stage is proposed, ask for a, b, f. Then c is the one that's left running, and none of 10 runs finished, even if only voters could stand.
+
+For comparison, the first input finished in all 10 runs, within 10.4 s, after any one of these changes:
+- The goal keeps e, or e is shut down at the start.
+- There's no timing.
+- Learners don't stand for election, which the README forbids.
+- A member ignores a request for its vote while it's hearing from a leader. Many Rafts do that, and the README doesn't ask for it. The second input then finished too.
+
+### What else was tried
+- 2.5 million askings among random reports, with timing and without, against the version before named leaders. With goals that name nobody, every answer was the same.
+- Every change of one byte in a stored configuration and goal, configurations in odd JSON, and reading each type as the other. No damaged value lost a member or its leader.
+- From a separate program: copying a coordinator, and building or editing a goal, a configuration or a `Timing` without its checks. None compiles. A program that uses the package passes `stet release`.
+- Asking for a step after each member's heartbeat, with timing. A round took 1.5 ms for 100 read replicas, 0.13 s for 1,000 and 11 s for 10,000.
+
+### Gaps for the owner to decide
+Each was seen. They're numbered on from the first review's.
+
+10. **A named leader that's down keeps removed voters running.** From voters a, b, c, d, with d down and no timing, ask for a, b, d with leader d. The members are committed, but the answer is `:unfit_to_lead`, so nothing says to shut c down. In the log above, c then caused about 1,150 changes of leader an hour. Without the name, `:done` came in 0.3 s.
+11. **A learner that's 1 ms slower than the quorum may never get its vote.** Once a second, commit a batch of 101 entries, and report d's progress 1 ms after the commit index. After an hour the reason is `overdue for a vote: d (healthy, 0 entries behind)`, which doesn't say what's wrong. With batches of 100 it gets its vote in 10 s. The ticket asks for this rule, but the README's advice on `max_lag` doesn't mention batches.
+12. **A configuration's JSON reads as a goal.** The joint stage a, b, c -> c, d, e reads without an error as the goal c, d, e. That could mislead a program that keeps both in its log, as the README suggests. The bytes are refused.
+
 ## 2027-01-07, at 525e503
 
 **No bug found.**
