@@ -7,14 +7,14 @@
 import membership { Configuration, Coordinator, Goal, Id, Index, Time, Timing }
 import random
 
-const names: List<Id> = ["a", "b", "c", "d", "e", "f"]
+pub const names: List<Id> = ["a", "b", "c", "d", "e", "f"]
 
-data Entry { term: Int, configuration: Configuration? = none }
+pub data Entry { term: Int, configuration: Configuration? = none }
 
 // The term of a log's last entry, and its index.
-type Recency = (Int, Int)
+pub type Recency = (Int, Int)
 
-type Body =
+pub type Body =
   | ask_for_vote(Recency)
   | vote
   | append(after: Recency, entries: List<Entry>, commit_index: Index)
@@ -23,9 +23,9 @@ type Body =
   // The answer to a message from an earlier term.
   | out_of_date
 
-data Message { sender: Id, receiver: Id, term: Int, body: Body }
+pub data Message { sender: Id, receiver: Id, term: Int, body: Body }
 
-type Leadership {
+pub data Leadership {
   coordinator: Coordinator,
   term_start: Index,
   progress: Map<Id, Index> = Map(),
@@ -34,7 +34,7 @@ type Leadership {
   is_handing_over: Bool = false,
 }
 
-type Node {
+pub data Node {
   log: List<Entry>,
   term: Int = 0,
   commit_index: Index = 0,
@@ -44,7 +44,7 @@ type Node {
   leadership: Leadership? = none,
 }
 
-type Cluster {
+pub data Cluster {
   nodes: Map<Id, Node>,
   timing: Timing?,
   now: Time = 0,
@@ -56,24 +56,28 @@ type Cluster {
   committed_in: Int = 0,
   led_terms: Set<Int> = Set(),
   // The machines that have ever had a vote or stood for election, and so have to keep their disks.
-  trusted: Set<Id> = Set.of(names[..3]),
+  trusted: Set<Id>,
   // The longest log that each machine has lost with its disk.
   lost_logs: Map<Id, Index> = Map(),
   // How often each kind of step or fault happened.
   taken: Map<Text, Int> = Map(),
 }
 
-fn Cluster.new(timing: Timing? = none) -> Cluster {
-  first = Entry { term: 0, configuration: Configuration(["a", "b", "c"]) }
+pub fn Cluster.new(
+  timing: Timing? = none,
+  voters: [Id] = names[..3],
+  learners: [Id] = [],
+) -> Cluster {
+  first = Entry { term: 0, configuration: Configuration(voters, learners) }
   var nodes = Map<Id, Node>()
-  for at, id in names {
-    nodes[id] = Node { log: if at < 3 { [first] } else { [] } }
+  for id in names {
+    nodes[id] = Node { log: if voters.has(id) or learners.has(id) { [first] } else { [] } }
   }
 
-  Cluster { nodes, timing, committed: [first] }
+  Cluster { nodes, timing, committed: [first], trusted: Set.of(voters) }
 }
 
-fn latest(log: [Entry]) -> (Configuration, Index)? {
+pub fn latest(log: [Entry]) -> (Configuration, Index)? {
   for at, entry in reverse log {
     if entry.configuration is some(configuration) { return (configuration, at + 1) }
   }
@@ -100,7 +104,7 @@ fn Cluster.send(edit self, sender: Str, receiver: Str, take body: Body) {
   @in_flight.push(Message { sender, receiver, term: @nodes[sender].term, body })
 }
 
-fn Cluster.deliver(edit self, message: Message) {
+pub fn Cluster.deliver(edit self, message: Message) {
   (sender, receiver) = (message.sender, message.receiver)
   edit node = @nodes[receiver]
   node.hear_of(message.term)
@@ -129,7 +133,7 @@ fn Cluster.deliver(edit self, message: Message) {
   }
 }
 
-fn Cluster.campaign(edit self, candidate: Str) {
+pub fn Cluster.campaign(edit self, candidate: Str) {
   if not @may_stand(candidate) { return }
   @trusted.add(candidate)
   edit node = @nodes[candidate]
@@ -184,7 +188,7 @@ fn coordinator_for(
   }
 }
 
-fn Cluster.pass_time(edit self, span: Int) {
+pub fn Cluster.pass_time(edit self, span: Int) {
   @now += span
   for _, edit node in @nodes {
     if edit node.leadership is some(leadership) { leadership.coordinator.report_time(@now) }
@@ -203,7 +207,7 @@ fn Cluster.replace_coordinator(edit self, leader: Str) {
 
 // Sends a follower at most `batch` of the entries that it lacks. The leader looks at the follower's
 // log to see where to start, which only saves Raft's search.
-fn Cluster.replicate(edit self, leader: Str, follower: Str, batch: Int) {
+pub fn Cluster.replicate(edit self, leader: Str, follower: Str, batch: Int) {
   if follower == leader { return @advance_commit(leader) }
   log = @nodes[leader].log
   theirs = @nodes[follower].log
@@ -238,7 +242,7 @@ fn Cluster.advance_commit(edit self, leader: Str) {
 }
 
 // Tells the coordinator of the configurations in at most `batch` more of the committed entries.
-fn Node.apply(edit self, batch: Int) {
+pub fn Node.apply(edit self, batch: Int) {
   edit leadership = @leadership else return
   index = min(leadership.applied + batch, @commit_index)
   for at in leadership.applied..index {
@@ -250,7 +254,7 @@ fn Node.apply(edit self, batch: Int) {
   leadership.applied = index
 }
 
-fn Node.report_commit_index(edit self) {
+pub fn Node.report_commit_index(edit self) {
   edit leadership = @leadership else return
   leadership.coordinator.report_commit_index(@commit_index)
 }
@@ -316,7 +320,7 @@ fn Cluster.expect_done(self, leader: Str, goal: Goal) {
 }
 
 // Takes the leader's next step, and returns whether it says that it's done.
-fn Cluster.steer(edit self, leader: Str, goal: Goal, log_refuses: Bool = false) -> Bool {
+pub fn Cluster.steer(edit self, leader: Str, goal: Goal, log_refuses: Bool = false) -> Bool {
   edit node = @nodes[leader]
   edit leadership = node.leadership else return false
   (current, configured_at) = latest(node.log) else panic("a leader has a configuration")
@@ -544,7 +548,7 @@ fn Cluster.work_with(edit self, leader: Str, followers: [Id]) {
   @nodes[leader].apply(1000)
 }
 
-fn Cluster.elect(edit self, candidate: Str, voters: [Id]) {
+pub fn Cluster.elect(edit self, candidate: Str, voters: [Id]) {
   @campaign(candidate)
   @in_flight.retain(message => voters.has(message.receiver))
   @deliver_all()

@@ -1,0 +1,120 @@
+// Gives the small Raft election timers, and has it do what the README asks of a log and no more.
+// No machine is shut down, so those that are left out keep standing for election.
+
+import membership { Configuration, Goal, Id, Time, Timing }
+import random
+import ./raft { Cluster, Message, latest, names }
+
+// In milliseconds. A message takes one hop, and an election timeout is drawn from 1 to 2 seconds.
+const hop = 10
+const heartbeat = 100
+const shortest_timeout = 1000
+const longest_timeout = 2000
+
+type Group {
+  cluster: Cluster,
+  rng: random.Rng,
+  // When each machine stands for election, unless it hears from a leader first.
+  stands_at: Map<Id, Time> = Map(),
+  // The machines that are lost for good.
+  lost: Set<Id> = Set(),
+  // The leader of each term that has had one.
+  leaders: Map<Int, Id> = Map(),
+}
+
+fn Group.new(take cluster: Cluster, seed: u64) -> Group {
+  var group = Group { cluster, rng: random.new(seed) }
+  for id in names { group.restart_timer(id) }
+  group
+}
+
+// The first voter has just been elected.
+fn group_of(voters: [Id], learners: [Id], seed: u64, timing: Timing? = Timing()) -> Group {
+  var cluster = Cluster(timing, voters, learners)
+  cluster.elect(voters[0], names)
+  Group(cluster, seed)
+}
+
+fn Group.restart_timer(edit self, id: Str) {
+  @stands_at[id] = @cluster.now + shortest_timeout + @rng.below(longest_timeout - shortest_timeout)
+}
+
+fn Group.deliver(edit self, message: Message) {
+  (sender, receiver) = (message.sender, message.receiver)
+  if @lost.has(receiver) { return }
+
+  @cluster.deliver(message)
+  edit node = @cluster.nodes[receiver]
+  if message.term != node.term { return }
+  match message.body {
+    :append(_, _, _) => @restart_timer(receiver)
+    :holds(_) => if edit node.leadership is some(leadership) {
+      leadership.coordinator.report_health(sender, true)
+    }
+    else => {}
+  }
+}
+
+// Sends the log to the members and takes the next step. Returns whether the leader is done.
+fn Group.lead(edit self, leader: Str, goal: Goal) -> Bool {
+  @leaders[@cluster.nodes[leader].term] = leader
+  @restart_timer(leader)
+  for id in @configuration_of(leader).members() { @cluster.replicate(leader, id, 1000) }
+  @cluster.nodes[leader].report_commit_index()
+  @cluster.nodes[leader].apply(1000)
+  @cluster.steer(leader, goal)
+}
+
+fn Group.configuration_of(self, id: Str) -> Configuration {
+  latest(@cluster.nodes[id].log)?.0 else panic("it has a log")
+}
+
+// Runs until this time, or until a leader says that it's done. Returns that leader.
+fn Group.run_until(edit self, end: Time, goal: Goal) -> Id? {
+  while @cluster.now < end {
+    @cluster.pass_time(hop)
+    for message in replace(edit @cluster.in_flight, []) { @deliver(message) }
+    for id in names {
+      if @lost.has(id) { continue }
+      if @cluster.nodes[id].leadership is not none {
+        if @cluster.now % heartbeat == 0 and @lead(id, goal) { return id }
+      } else if @cluster.now >= @stands_at[id] {
+        @restart_timer(id)
+        @cluster.campaign(id)
+      }
+    }
+  }
+
+  none
+}
+
+test "a learner that's dropped doesn't depose the leader" {
+  var group = group_of(["a", "b", "c"], ["e"], u64(each(0..10)))
+  expect group.run_until(15_000, Goal(["a", "b", "d"])) == "a"
+  expect group.leaders.values() == ["a"]
+}
+
+test "a handoff works while a dropped learner keeps standing" {
+  var group = group_of(["a", "b", "c"], ["e"], u64(each(0..10)))
+  expect group.run_until(15_000, Goal(["b", "c", "d"], leader: "c")) == "c"
+  expect group.leaders.values() == ["a", "c"]
+}
+
+test "a leader that's lost is replaced while a dropped learner keeps standing" {
+  goal = Goal(["a", "b", "d"])
+  var group = group_of(["a", "b", "c"], ["e"], u64(each(0..10)))
+  expect group.run_until(5000, goal) is none
+  group.lost.add("a")
+  expect group.run_until(60_000, goal) is some("b" | "d")
+}
+
+test "a voter that's removed on the way to a new goal doesn't depose the leader" {
+  var group = group_of(["a", "b", "c"], [], u64(each(0..10)))
+  while not group.configuration_of("a").is_joint() {
+    expect group.run_until(group.cluster.now + heartbeat, Goal(["a", "b", "d"])) is none
+    expect group.cluster.now < 30_000
+  }
+
+  expect group.run_until(30_000, Goal(["a", "b", "f"])) == "a"
+  expect group.leaders.values() == ["a"]
+}
