@@ -3,7 +3,7 @@
 
 import membership { Configuration, Goal, Id, Time, Timing }
 import random
-import ./raft { Cluster, Message, latest, names }
+import ./raft { Cluster, Message, latest, names, random_goal }
 
 // In milliseconds. A message takes one hop, and an election timeout is drawn from 1 to 2 seconds.
 const hop = 10
@@ -20,6 +20,9 @@ type Group {
   lost: Set<Id> = Set(),
   // The leader of each term that has had one.
   leaders: Map<Int, Id> = Map(),
+  // The machines that have a log and have been left out, and whether any was then taken back.
+  left_out: Set<Id> = Set(),
+  has_taken_one_back: Bool = false,
 }
 
 fn Group.new(take cluster: Cluster, seed: u64) -> Group {
@@ -59,7 +62,12 @@ fn Group.deliver(edit self, message: Message) {
 fn Group.lead(edit self, leader: Str, goal: Goal) -> Bool {
   @leaders[@cluster.nodes[leader].term] = leader
   @restart_timer(leader)
-  for id in @configuration_of(leader).members() { @cluster.replicate(leader, id, 1000) }
+  members = @configuration_of(leader).members()
+  if members.has_any(@left_out) { @has_taken_one_back = true }
+  @left_out.extend(
+    names.filter(id => not members.has(id) and not @cluster.nodes[id].log.is_empty())
+  )
+  for id in members { @cluster.replicate(leader, id, 1000) }
   @cluster.nodes[leader].report_commit_index()
   @cluster.nodes[leader].apply(1000)
   @cluster.steer(leader, goal)
@@ -117,4 +125,45 @@ test "a voter that's removed on the way to a new goal doesn't depose the leader"
 
   expect group.run_until(30_000, Goal(["a", "b", "f"])) == "a"
   expect group.leaders.values() == ["a"]
+}
+
+// Any group is given up to three goals, each at any moment on the way to the one before.
+fn run(seed: u64, timing: Timing?) -> Group {
+  var rng = random.new(seed)
+  start = random_goal(edit rng)
+  var group = group_of(start.voters.keys(), start.learners.keys(), seed, timing)
+  for _ in 0..rng.below(3) {
+    span = rng.below(if timing is none { 1000 } else { 12_000 })
+    _ = group.run_until(group.cluster.now + span, random_goal(edit rng))
+  }
+
+  expect group.run_until(group.cluster.now + 60_000, random_goal(edit rng)) is not none
+
+  // A machine that's taken back may bring a later term with it, which costs an election.
+  if not group.has_taken_one_back {
+    handoffs = ["handoff", "handoff at the goal"].sum(kind => group.cluster.taken.get(kind) else 0)
+    expect group.cluster.led_terms.size == 1 + handoffs
+  }
+
+  group
+}
+
+test "a healthy group reaches any goal, and its leader only changes by a handoff" (seed: u64) {
+  set_time_limit(120s)
+  _ = run(seed, each(some(Timing()), none))
+}
+
+test "many of those runs have a machine that's left out and stands, or is taken back" {
+  set_time_limit(120s)
+  var standing = 0, taken_back = 0
+  for seed in 0..200 {
+    group = run(u64(seed), Timing())
+    if group.has_taken_one_back {
+      taken_back += 1
+    } else if group.left_out.any(id => group.cluster.nodes[id].votes is not none) {
+      standing += 1
+    }
+  }
+
+  expect standing >= 20 and taken_back >= 20
 }

@@ -414,7 +414,7 @@ fn random_leader(edit rng: random.Rng, voters: [Id]) -> Id? {
   if rng.below(2) == 0 { voters[rng.below(voters.size)] } else { none }
 }
 
-fn random_goal(edit rng: random.Rng) -> Goal {
+pub fn random_goal(edit rng: random.Rng) -> Goal {
   var pool = copy names
   rng.shuffle(edit pool)
   voter_count = 1 + rng.below(4)
