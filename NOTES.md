@@ -18,6 +18,7 @@
 11. Time never ends a pending proposal or restarts a stopped coordinator.
 12. When a goal names a leader, only that member's coordinator ever says done.
 13. A goal that names no leader gets every answer that it got before goals could name one.
+14. A healthy group whose log does what README.md asks reaches the members that I asked for, even while those left out keep running.
 
 ## Other rules
 - Leaving the joint stage needs a majority of the old voters as well as the new, though Raft would do without the old.

@@ -62,7 +62,7 @@ A member is *caught up* if it has the current configuration's entry and an entry
 | Step | What to do |
 |-|-|
 | `:propose(configuration)` | Append it to the log. |
-| `:hand_over(id)` | Stop taking writes, send that member the rest of the log, and tell it to start an election. |
+| `:hand_over(id)` | Stop taking writes, send that member the rest of the log, and tell it to start an election, [marked as a handoff](#what-your-log-has-to-do). |
 | `:give_up(id)` | Only with timing. Stop the handoff to that member, and take writes again. |
 | `:wait(reason)` | Nothing yet. |
 | `:done` | The goal is committed, and names this leader or none. Confirm that you're still the leader, as you would for a read, and then shut down the members that it leaves out. A leader that has just been replaced can't tell from its health reports. |
@@ -146,6 +146,11 @@ Times and settings are whole milliseconds. Everything happens at the latest time
 - Count votes with `configuration.has_quorum(ids)`, and find what may commit with `configuration.quorum_index(progress)`. Raft's rule still applies, that only an entry of the leader's own term is committed by counting.
 - Let a member answer a request for its vote even if its own configuration doesn't yet make it a voter.
 - Let any member that has a log stand for election, **even a learner**. If the leader is lost during a change, a learner may be the only one that can win. `has_quorum` leaves out its own vote, and its coordinator hands over to a voter.
+- Keep a member that's left out from deposing the leader. It runs until `:done` and hears nothing, so it keeps standing for election. That takes all four of these, and a pre-vote alone isn't enough:
+  1. **Ignore a request for a vote while you have a leader:** don't answer it, and don't take its term. That goes for the leader itself, and for any machine, even a learner, that has heard from a leader within the shortest election timeout. A later term in any other message counts as usual.
+  2. **Mark the requests of the one election that `:hand_over` starts,** and handle those as usual, even while you have a leader.
+  3. **As a candidate, ask only the voters of your own configuration,** both sets in the joint stage. A machine that's left out would answer with its later term.
+  4. **As the leader, step down if no quorum has answered you for the longest election timeout,** counting yourself, and the votes that elected you. Otherwise the few that you still reach would ignore the candidates that need them.
 - Append an entry at the start of each term, and no configuration that the coordinator didn't propose.
 - Give a machine that has lost its disk a **new name**, if it has ever had a vote or stood for election. That goes for one that you removed and wiped, too. Under its old name it could help a member that missed the change to start a second group.
 - Give every leader the same goal, for instance by keeping it in the log. A successor that has the old goal will undo the change.
@@ -199,6 +204,7 @@ These hold for one coordinator of any group, with timing or without, given what 
 ## What's only tested
 
 - That a whole group stays safe across leaders, and reaches its goal once the faults end. tests/raft.tests runs the package in a small Raft of six machines. It has partitions, leaders that crash, wrong health reports, changing goals, named leaders, refused proposals, commits that are reported late or twice, messages that are lost, repeated or delayed, and learners that lose their disks. It runs both with timing and without. It also checks that during a change, somebody could be elected without any one machine that the quorums can spare.
+- That a healthy group reaches its goal while the members that it leaves out keep running. tests/elections.tests gives that Raft election timers and the four rules about them, and draws groups and changing goals. Only a handoff changes the leader there, unless a machine that was left out is taken back, which may cost an election. It also checks that a lost leader is replaced, by a learner if need be.
 - That the timing rules together give the answers described here. tests/timing_model.tests compares them with a model that remembers every millisecond.
 - Which reason is given when several are true, apart from `:overdue`, `:resting` and `:unfit_to_lead`, and that mending the members that the reasons name clears the way.
 - Which error a bad list of names or a bad setting gets, the defaults of `max_lag` and the settings, the text, JSON and bytes forms, and that goals stored by an earlier version still read.

@@ -3,7 +3,7 @@
 
 import membership { Configuration, Goal, Id, Time, Timing }
 import random
-import ./raft { Cluster, Message, latest, names, random_goal }
+import ./raft { Cluster, Message, latest, names, random_goal, relying_on_a_learner }
 
 // In milliseconds. A message takes one hop, and an election timeout is drawn from 1 to 2 seconds.
 const hop = 10
@@ -16,8 +16,13 @@ type Group {
   rng: random.Rng,
   // When each machine stands for election, unless it hears from a leader first.
   stands_at: Map<Id, Time> = Map(),
-  // The machines that are lost for good.
+  // When each machine last heard from a leader. A leader hears from itself at each heartbeat.
+  heard_leader_at: Map<Id, Time> = Map(),
+  // When each machine last answered each other one, by voting for it or taking its log.
+  answered_at: Map<(Id, Id), Time> = Map(),
+  // The machines that are lost for good, and the pairs that can't reach each other.
   lost: Set<Id> = Set(),
+  cut_links: List<Set<Id>> = [],
   // The leader of each term that has had one.
   leaders: Map<Int, Id> = Map(),
   // The machines that have a log and have been left out, and whether any was then taken back.
@@ -42,26 +47,58 @@ fn Group.restart_timer(edit self, id: Str) {
   @stands_at[id] = @cluster.now + shortest_timeout + @rng.below(longest_timeout - shortest_timeout)
 }
 
+fn Group.hear_leader(edit self, id: Str) {
+  @heard_leader_at[id] = @cluster.now
+  @restart_timer(id)
+}
+
+fn Group.has_a_leader(self, id: Str) -> Bool {
+  @cluster.nodes[id].leadership is not none
+    or (@heard_leader_at.get(id) is some(at) and @cluster.now - at < shortest_timeout)
+}
+
+// Whether a quorum has answered this leader within the longest timeout. The group starts as if all
+// had just answered.
+fn Group.hears_a_quorum(self, leader: Id) -> Bool {
+  heard = names.filter(id => {
+    id == leader or @cluster.now - (@answered_at.get((id, leader)) else 0) < longest_timeout
+  })
+
+  @configuration_of(leader).has_quorum(Set.of(heard))
+}
+
 fn Group.deliver(edit self, message: Message) {
   (sender, receiver) = (message.sender, message.receiver)
-  if @lost.has(receiver) { return }
+  if @lost.has(receiver) or @cut_links.any(link => link.has(sender) and link.has(receiver)) {
+    return
+  }
+
+  // The Raft asks everyone for a vote, where the README has it ask only the voters.
+  if message.body is :ask_for_vote(_, is_handoff) {
+    if not @configuration_of(sender).is_voter(receiver) { return }
+    if @has_a_leader(receiver) and not is_handoff { return }
+  }
 
   @cluster.deliver(message)
   edit node = @cluster.nodes[receiver]
   if message.term != node.term { return }
-  match message.body {
-    :append(_, _, _) => @restart_timer(receiver)
-    :holds(_) => if edit node.leadership is some(leadership) {
-      leadership.coordinator.report_health(sender, true)
-    }
-    else => {}
+  if message.body is :holds(_) and edit node.leadership is some(leadership) {
+    leadership.coordinator.report_health(sender, true)
   }
+
+  if message.body is :append(_, _, _) { @hear_leader(receiver) }
+  if message.body is :vote | :holds(_) { @answered_at[(sender, receiver)] = @cluster.now }
 }
 
 // Sends the log to the members and takes the next step. Returns whether the leader is done.
-fn Group.lead(edit self, leader: Str, goal: Goal) -> Bool {
+fn Group.lead(edit self, leader: Id, goal: Goal) -> Bool {
   @leaders[@cluster.nodes[leader].term] = leader
-  @restart_timer(leader)
+  @hear_leader(leader)
+  if not @hears_a_quorum(leader) {
+    @cluster.nodes[leader].leadership = none
+    return false
+  }
+
   members = @configuration_of(leader).members()
   if members.has_any(@left_out) { @has_taken_one_back = true }
   @left_out.extend(
@@ -125,6 +162,31 @@ test "a voter that's removed on the way to a new goal doesn't depose the leader"
 
   expect group.run_until(30_000, Goal(["a", "b", "f"])) == "a"
   expect group.leaders.values() == ["a"]
+}
+
+test "a removed voter doesn't depose a leader that's waiting for the named one" {
+  var group = group_of(["a", "b", "c", "d"], [], u64(each(0..10)), timing: none)
+  group.lost.add("d")
+  expect group.run_until(60_000, Goal(["a", "b", "d"], leader: "d")) is none
+  expect group.configuration_of("a") == Configuration(["a", "b", "d"])
+  expect group.leaders.values() == ["a"]
+}
+
+test "a learner wins when the leader is lost and nobody else can" {
+  var group = Group(relying_on_a_learner(), u64(each(0..10)))
+  for id in ["b", "c", "d"] { group.hear_leader(id) }
+  group.lost.add("c")
+  expect group.run_until(60_000, Goal(["a", "c", "d"])) is some("a" | "d")
+  expect group.leaders.values().has("d")
+}
+
+// c and d need b's vote, which b keeps from them for as long as it hears from a.
+test "a leader that reaches only a minority doesn't keep the rest from electing another" {
+  voters = names[..5]
+  var group = group_of(voters, [], u64(each(0..10)))
+  group.lost.add("e")
+  for id in ["c", "d"] { group.cut_links.push(Set.of(["a", id])) }
+  expect group.run_until(60_000, Goal(voters)) is some("b" | "c" | "d")
 }
 
 // Any group is given up to three goals, each at any moment on the way to the one before.

@@ -2,7 +2,8 @@
 // reports and changes of mind. A message may be lost, repeated, or delayed past later ones. The
 // log may refuse a proposal, a commit may be reported late or more than once, and a learner may
 // lose its disk. The coordinators run both with timing and without, and half of the goals name a
-// leader.
+// leader. There are no election timers here, and any request for a vote may be answered.
+// elections.tests adds the timers, and the README's rules that go with them.
 
 import membership { Configuration, Coordinator, Goal, Id, Index, Time, Timing }
 import random
@@ -15,7 +16,7 @@ pub data Entry { term: Int, configuration: Configuration? = none }
 pub type Recency = (Int, Int)
 
 pub type Body =
-  | ask_for_vote(Recency)
+  | ask_for_vote(Recency, is_handoff: Bool)
   | vote
   | append(after: Recency, entries: List<Entry>, commit_index: Index)
   | holds(Index)
@@ -111,7 +112,7 @@ pub fn Cluster.deliver(edit self, message: Message) {
   if message.term < node.term { return @send(receiver, sender, :out_of_date) }
 
   match message.body {
-    :ask_for_vote(recency) => if not node.has_voted and recency_of(node.log) <= recency {
+    :ask_for_vote(recency, _) => if not node.has_voted and recency_of(node.log) <= recency {
       node.has_voted = true
       @send(receiver, sender, :vote)
     }
@@ -128,12 +129,12 @@ pub fn Cluster.deliver(edit self, message: Message) {
       if is_late { @taken.increment("late progress") }
       @advance_commit(receiver)
     }
-    :take_over => @campaign(receiver)
+    :take_over => @campaign(receiver, is_handoff: true)
     :out_of_date => {}
   }
 }
 
-pub fn Cluster.campaign(edit self, candidate: Str) {
+pub fn Cluster.campaign(edit self, candidate: Str, is_handoff: Bool = false) {
   if not @may_stand(candidate) { return }
   @trusted.add(candidate)
   edit node = @nodes[candidate]
@@ -142,7 +143,7 @@ pub fn Cluster.campaign(edit self, candidate: Str) {
   node.votes = Set<Id>()
   recency = recency_of(node.log)
   for id in names {
-    if id != candidate { @send(candidate, id, :ask_for_vote(recency)) }
+    if id != candidate { @send(candidate, id, :ask_for_vote(recency, is_handoff)) }
   }
 
   @count_vote(candidate, candidate)
@@ -635,13 +636,13 @@ test "a leader that has been cut off doesn't say to shut down the group's new vo
   expect not cluster.steer("a", before)
 }
 
-test "a learner has to stand if the leader is lost when only that learner has its entry" {
+// c leads on the way to voters a, c, d. If it's lost, only the learner d can win.
+pub fn relying_on_a_learner() -> Cluster {
   var cluster = Cluster()
-  goal = Goal(["a", "c", "d"])
   cluster.elect("a", names)
   for _ in 0..2 {
     cluster.work_with("a", ["b", "c", "d"])
-    _ = cluster.steer("a", goal)
+    _ = cluster.steer("a", Goal(["a", "c", "d"]))
   }
 
   // Only a has the joint entry, so it needs d's vote, and b needs a's. Both are refused, since each
@@ -649,6 +650,12 @@ test "a learner has to stand if the leader is lost when only that learner has it
   cluster.elect("c", ["b"])
   cluster.work_with("c", ["d"])
   expect cluster.electable(up: ["a", "b", "d"]) == ["d"]
+  cluster
+}
+
+test "a learner has to stand if the leader is lost when only that learner has its entry" {
+  var cluster = relying_on_a_learner()
+  goal = Goal(["a", "c", "d"])
   expect cluster.elect_without("c") == "d"
 
   // d hands over to a voter. c never hears that it was replaced.
