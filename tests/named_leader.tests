@@ -1,6 +1,6 @@
 // A goal that names its leader, as the user sees it.
 
-import membership { Configuration, Coordinator, Goal, Id, Index, Timing }
+import membership { Configuration, Coordinator, Goal, Id, Index, Step, Time, Timing }
 
 fn trio() -> Configuration { Configuration(["a", "b", "c"]) }
 fn led_by(leader: Id?) -> Goal { Goal(["a", "b", "c"], leader: leader) }
@@ -167,9 +167,22 @@ test "a leader that has no vote doesn't wait for the named member, even at the g
   expect coordinator.next_step(goal) == :hand_over(successor)
 }
 
-test "with timing, a handoff to the named member has a limit and a rest, and silence counts" {
+// As `leading(trio())`, with the default timing from time 0.
+fn leading_with_timing() -> Coordinator {
   var coordinator = Coordinator.with_timing("a", trio(), 40, term_start: 41, now: 0, Timing())
   replicate(edit coordinator, "b c", 41)
+  coordinator
+}
+
+// Reports the time and that b and c are ready, and then asks.
+fn step_at(edit coordinator: Coordinator, now: Time, goal: Goal) -> Step {
+  coordinator.report_time(now)
+  replicate(edit coordinator, "b c", 41)
+  coordinator.next_step(goal)
+}
+
+test "with timing, a handoff to the named member has a limit and a rest, and silence counts" {
+  var coordinator = leading_with_timing()
   expect coordinator.next_step(led_by("c")) == :hand_over("c")
   coordinator.report_time(1000)
   expect coordinator.next_step(led_by("c")) == :give_up("c")
@@ -184,6 +197,27 @@ test "with timing, a handoff to the named member has a limit and a rest, and sil
   expect coordinator.next_step(led_by("c")) == :wait(:resting(6000))
   coordinator.report_time(6000)
   expect coordinator.next_step(led_by("c")) == :hand_over("c")
+}
+
+test "with timing, a stop during a handoff gives it up at once, and only once" {
+  var coordinator = leading_with_timing()
+  expect step_at(edit coordinator, 0, led_by("c")) == :hand_over("c")
+  coordinator.report_committed(Configuration(["a", "b"]), 42)
+  expect step_at(edit coordinator, 1, led_by("c")) == :give_up("c")
+  for now in [1, 60_000] {
+    expect step_at(edit coordinator, now, led_by("c")) == :wait(:unexpected_change(42))
+  }
+}
+
+test "a stop gives up no handoff that's reported failed, and none without timing" {
+  has_timing = each(true, false)
+  var coordinator = if has_timing { leading_with_timing() } else { leading(trio()) }
+  expect step_at(edit coordinator, 0, led_by("c")) == :hand_over("c")
+  coordinator.report_committed(Configuration(["a", "b"]), 42)
+  if has_timing { coordinator.report_handoff_failed() }
+  for now in [1, 1, 60_000] {
+    expect step_at(edit coordinator, now, led_by("c")) == :wait(:unexpected_change(42))
+  }
 }
 
 test "in a group far larger than any real one, the last voter can be named" {
