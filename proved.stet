@@ -92,6 +92,28 @@ pub fn can_overtake_a_handoff(edit coordinator: Coordinator, goal: Goal, calls: 
   false
 }
 
+// With timing, whatever happens after a handoff has stopped the writes, it isn't forgotten. Until
+// it's reported failed, every answer gives it up, or says that it's under way and within its limit.
+pub fn can_leave_writes_stopped(edit coordinator: Coordinator, goal: Goal, calls: [Call]) -> Bool {
+  claim not result
+
+  timing = coordinator.timing else return false
+  began_at = coordinator.now
+  :hand_over(successor) = coordinator.next_step(goal) else return false
+  for call in calls {
+    invariant coordinator.timing == timing
+      and coordinator.is_handing_over_since(successor, began_at)
+
+    if call is :handoff_failed { return false }
+    step = make(edit coordinator, call) else continue
+    if step is :give_up(id) { return id != successor }
+    if step is not :wait(:handing_over(_)) { return true }
+    if i128(coordinator.now) - began_at >= timing.handoff_limit { return true }
+  }
+
+  false
+}
+
 // Once a later configuration is reported committed, the coordinator either adopts it or never takes
 // another step. So no step starts from a configuration that's known to have been replaced.
 pub fn can_act_on_a_replaced_configuration(
