@@ -19,6 +19,7 @@
 12. When a goal names a leader, only that member's coordinator ever says done.
 13. A goal that names no leader gets every answer that it got before goals could name one.
 14. A healthy group whose log does what README.md asks reaches the members that I asked for, even while those left out keep running.
+15. With timing on, a coordinator that stops never leaves my writes stopped.
 
 ## Other rules
 - Leaving the joint stage needs a majority of the old voters as well as the new, though Raft would do without the old.
@@ -46,4 +47,3 @@ With timing on:
 - A member whose progress has never been reported is behind by the whole commit index.
 - A rest starts when the handoff is reported failed or `:give_up` is returned, and not when the limit passed.
 - A handoff to the named leader has the same limit and rests as any other, even if the name changes. If that member is unhealthy or behind during a rest, that's the reason, and not the rest.
-- A coordinator that stops during a handoff never says to give it up.

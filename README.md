@@ -63,7 +63,7 @@ A member is *caught up* if it has the current configuration's entry and an entry
 |-|-|
 | `:propose(configuration)` | Append it to the log. |
 | `:hand_over(id)` | Stop taking writes, send that member the rest of the log, and tell it to start an election, [marked as a handoff](#what-your-log-has-to-do). |
-| `:give_up(id)` | Only with timing. Stop the handoff to that member, and take writes again. |
+| `:give_up(id)` | Only with timing. The handoff to that member has lasted its limit, or the coordinator has stopped. End the handoff, and take writes again. |
 | `:wait(reason)` | Nothing yet. |
 | `:done` | The goal is committed, and names this leader or none. Confirm that you're still the leader, as you would for a read, and then shut down the members that it leaves out. A leader that has just been replaced can't tell from its health reports. |
 
@@ -79,7 +79,7 @@ A member is *caught up* if it has the current configuration's entry and an entry
 | `:overdue(learners)` | Only with timing. These have been due a vote for too long. It maps each name to a `Standing { is_healthy, entries_behind }`. |
 | `:resting(until)` | Only with timing. The rest after a failed handoff is all that holds up the next one. |
 | `:unfit_to_lead(id, unfitness)` | All that's left is for the goal's leader to take over, and it's `:unhealthy` or `:behind` (`:unhealthy`, if both). |
-| `:unexpected_change(index)` | A configuration was committed that this coordinator didn't propose. Make a new coordinator from the log. |
+| `:unexpected_change(index)` | A configuration was committed that this coordinator didn't propose. Make a new coordinator from the log, which knows of no handoff. With timing, one that was under way has been given up by now. **Without timing, end it yourself, and take writes again.** |
 
 Steps, reasons and configurations print as text. A `Configuration` and a `Goal` can be written as JSON or bytes, and are checked when they're read.
 
@@ -130,7 +130,7 @@ Times and settings are whole milliseconds. Everything happens at the latest time
 | `silence` | 2,000 | This long after a member was last reported healthy, it's unhealthy for every purpose, until it's reported healthy again. Progress reports don't renew it. The leader's own health never runs out. |
 | `steady_time` | 10,000 | A learner only gets a vote while it's *steady*: healthy and caught up for this long without a break. |
 | `patience` | 600,000 | A learner that has been due a vote for this long is *overdue*, if the joint stage is next and it isn't steady. |
-| `handoff_limit` | 1,000 | Once a handoff has lasted this long, the next step is `:give_up`. That's returned once, needs no quorum, and counts as the handoff's failure. |
+| `handoff_limit` | 1,000 | Once a handoff has lasted this long, or the coordinator has stopped, the next step is `:give_up`. That's returned once, needs no quorum, and counts as the handoff's failure. |
 | `rest` | 5,000 | After a handoff is given up or reported failed, no other starts for this long. It doubles with each further failure, up to eight times the setting, and holds up no other step. |
 
 `Timing` fails with `:below_one(setting)` for a setting below 1, and with `:patience_too_short` unless `patience` is longer than `steady_time`. There's no upper limit, so the `until` in a reason is an `i128`.
@@ -167,9 +167,9 @@ These hold for one coordinator of any group, with timing or without, given what 
 
 **One step at a time**
 - After a proposal there's no further step until you report it not appended, or committed at an entry beyond the commit index that it was made at. Replaying old entries doesn't end it.
-- After a handoff there's no further step until you report it failed, except `:give_up` once it has lasted the limit.
+- After a handoff there's no further step until you report it failed, except `:give_up` once it has lasted the limit or the coordinator has stopped.
 - A new coordinator takes no step until its first entry and the configuration that it was given have committed.
-- If you report a committed configuration that's neither the pending proposal, the current entry nor an earlier one, the coordinator answers `:unexpected_change` for good, even during a handoff.
+- If you report a committed configuration that's neither the pending proposal, the current entry nor an earlier one, the coordinator stops, and answers `:unexpected_change` for good. With timing, a handoff that's under way is given up first, once, unless you've reported it failed.
 
 **Handoffs**
 - A leader never proposes to lose its vote. It only hands over if it has no vote, would lose it in the next configuration, or has finished the change and isn't the named leader.
@@ -191,7 +191,8 @@ These hold for one coordinator of any group, with timing or without, given what 
 - Whatever calls you make, a member only gets a vote after a whole steady time without a break. A break is being unhealthy, silent or not a learner, or being behind as the time moves on, and nothing else is one.
 - Whatever calls you make, no handoff starts during a rest, which doubles as described.
 - Time takes a member's health exactly when its silence ends, and never takes the leader's.
-- `:give_up` is returned exactly when a handoff that's under way has lasted the limit. It names the successor, and counts as one failure.
+- `:give_up` is returned exactly when a handoff that's under way has lasted the limit, or the coordinator has stopped during it. It names the successor, and counts as one failure.
+- Whatever calls you make, a handoff is never forgotten with your writes stopped. Until you report it failed, every answer is `:give_up` or, within the limit, `:handing_over`.
 - `:overdue` is returned exactly when a learner is overdue, the present voters have a healthy majority, and none of `:new_leader`, `:uncommitted_change`, `:handing_over` and `:unexpected_change` applies. It names just the overdue learners, with the right numbers. The times in `:not_steady` and `:resting` are exact.
 - If the voters and newcomers are all ready, and none of those four reasons applies, the group only waits out a steady time or a rest.
 - Time never ends a pending proposal or restarts a stopped coordinator. A time that isn't later, or that's reported without timing, changes nothing.

@@ -15,8 +15,8 @@ pub type Step =
   | propose(Configuration)
   // Stop taking writes, send this member the rest of the log, and tell it to start an election.
   | hand_over(Id)
-  // This member hasn't taken over within the handoff limit. Stop the handoff, and take writes
-  // again.
+  // This member hasn't taken over within the handoff limit, or the coordinator has stopped. Stop
+  // the handoff, and take writes again.
   | give_up(Id)
   // Do nothing, and ask again after the next report.
   | wait(Reason)
@@ -36,12 +36,12 @@ pub Step is Shown {
   }
 }
 
+// The step that's under way, if any.
 type State =
   | idle
   // `after` was the commit index when this was proposed, so its entry has to be a later one.
   | proposed(Configuration, after: Index)
   | handing_over(Id, since: Time)
-  | stopped(Index)
 
 // A leader makes one of these when it's elected, and drops it when it steps down. It can't be
 // copied, since each copy would allow a change of its own.
@@ -59,6 +59,8 @@ pub unique type Coordinator {
   // The failed handoffs are numbered from 1, and this has the number of each member's latest.
   last_failures: Map<Id, Int>,
   state: State,
+  // The entry of the unexpected configuration that stopped the coordinator, if one has.
+  internal readonly stopped_at: Index?,
   // Without timing, the fields after this one aren't used.
   internal readonly timing: Timing?,
   // The latest time reported.
@@ -103,21 +105,22 @@ pub unique type Coordinator {
   claim every method except [report_committed] {
     identical(@configuration, old @configuration) and @configured_at == old @configured_at
   }
+  claim every method except [report_committed] { @stopped_at == old @stopped_at }
   // A proposal is pending until the log commits it or refuses it.
   claim every method except [report_committed, report_not_appended] {
     if old @state is :proposed(_, _) { identical(@state, old @state) }
   }
-  // A handoff is under way until it fails or is given up, or the coordinator stops.
-  claim every method except [report_committed, report_handoff_failed, next_step] {
+  // A handoff is under way until it fails or is given up, even if the coordinator stops.
+  claim every method except [report_handoff_failed, next_step] {
     if old @state is :handing_over(_, _) { identical(@state, old @state) }
   }
-  // No other report holds up a coordinator that's idle.
-  claim every method except [report_committed, next_step] {
+  // No report starts a step.
+  claim every method except [next_step] {
     if old @state is :idle { @state is :idle }
   }
   // Nothing restarts a coordinator that has stopped.
   claim every method {
-    if (old self).has_stopped() { identical(@state, old @state) }
+    if (old self).has_stopped() { @stopped_at == old @stopped_at }
   }
 
 // `latest` is the last configuration in the leader's log, committed or not, and `latest_at` is its
@@ -134,7 +137,7 @@ pub fn Coordinator.new(
   claim result.leader == leader and result.term_start == term_start and result.max_lag == max_lag
   claim identical(result.configuration, old latest) and result.configured_at == latest_at
   claim result.state is :idle and result.commit_index == 0 and result.progress.is_empty()
-  claim result.last_failures.is_empty() and result.timing is none
+  claim result.last_failures.is_empty() and result.timing is none and not result.has_stopped()
   claim every id: Id { result.healthy.has(id) == (id == leader) }
 
   var healthy = Set<Id>()
@@ -151,6 +154,7 @@ pub fn Coordinator.new(
     failed_handoffs: 0,
     last_failures: Map(),
     state: :idle,
+    stopped_at: none,
     timing: none,
     now: 0,
     heard_at: Map(),
@@ -220,11 +224,13 @@ pub fn Coordinator.report_committed(edit self, take committed: Configuration, in
   }
 
   // Replaying the log changes nothing, even if an old entry equals the pending proposal.
-  claim if is_known { identical(@state, old @state) }
+  claim if is_known or not is_awaited { identical(@state, old @state) }
 
   // Any other configuration stops the coordinator, whatever step is under way.
-  claim if not is_known and not is_awaited and not (old self).has_stopped() {
-    @state is :stopped(at) and at == index
+  claim if is_known or is_awaited or (old self).has_stopped() {
+    @stopped_at == old @stopped_at
+  } else {
+    @stopped_at == index
   }
 
   claim @commit_index == max(old @commit_index, index)
@@ -236,7 +242,7 @@ pub fn Coordinator.report_committed(edit self, take committed: Configuration, in
   }
 
   @report_commit_index(index)
-  if index < @configured_at or @state is :stopped(_) { return }
+  if index < @configured_at or @stopped_at is not none { return }
   if index == @configured_at and committed == @configuration { return }
 
   if @state is :proposed(proposal, after) and committed == proposal and index > after {
@@ -246,7 +252,7 @@ pub fn Coordinator.report_committed(edit self, take committed: Configuration, in
     @state = :idle
   } else {
     // Any further step would start from a configuration that may no longer be the group's.
-    @state = :stopped(index)
+    @stopped_at = index
   }
 }
 
@@ -439,14 +445,15 @@ fn Coordinator.plan(self, goal: Goal) -> Step {
     }
   }
 
-  // A handoff is given up as soon as it has lasted the limit, whoever is healthy.
-  claim (result is :give_up(_)) == @handoff_has_run_out()
+  // A handoff is given up as soon as it has lasted the limit or the coordinator has stopped,
+  // whoever is healthy.
+  claim (result is :give_up(_)) == @is_to_give_up()
   claim if result is :give_up(id) { @is_handing_over_to(id) }
 
   claim if result is :wait(reason) { @bears_out(reason, goal) }
-  claim if @has_stopped() { result is :wait(:unexpected_change(_)) }
+  claim if @has_stopped() { result is :give_up(_) | :wait(:unexpected_change(_)) }
 
-  if @late_successor() is some(id) { return :give_up(id) }
+  if @successor_to_give_up() is some(id) { return :give_up(id) }
   if @unfinished_business() is some(reason) { return :wait(reason) }
 
   // A departing leader stays until the joint stage, in which any of the new voters can be elected.
@@ -517,8 +524,8 @@ fn Coordinator.successor(self, candidates: Set<Id>, goal: Goal) -> Id {
 fn Coordinator.unfinished_business(self) -> Reason? {
   claim (result is none) == @is_settled()
 
+  if @stopped_at is some(index) { return :unexpected_change(index) }
   match @state {
-    :stopped(index) => :unexpected_change(index)
     :proposed(_, _) => :uncommitted_change
     :handing_over(id, _) => :handing_over(id)
     :idle if @commit_index < @term_start => :new_leader
@@ -527,9 +534,13 @@ fn Coordinator.unfinished_business(self) -> Reason? {
   }
 }
 
-// No step is under way, and the configuration and an entry of this leader's are both committed.
+// The coordinator is running, no step is under way, and the configuration and an entry of this
+// leader's are both committed.
 pub spec fn Coordinator.is_settled(self) -> Bool {
-  @state is :idle and @commit_index >= @configured_at and @commit_index >= @term_start
+  not @has_stopped()
+    and @state is :idle
+    and @commit_index >= @configured_at
+    and @commit_index >= @term_start
 }
 
 // The goal's members are committed, the leader is one of its voters, and a quorum is ready.
@@ -584,7 +595,10 @@ pub spec fn Coordinator.already_knows(self, committed: Configuration, index: Ind
 
 // This is the pending proposal, at an entry that could be its own.
 pub spec fn Coordinator.awaits(self, committed: Configuration, index: Index) -> Bool {
-  @state is :proposed(proposal, after) and committed == proposal and index > after
+  not @has_stopped()
+    and @state is :proposed(proposal, after)
+    and committed == proposal
+    and index > after
 }
 
 pub spec fn Coordinator.is_handing_over_to(self, id: Str) -> Bool {
@@ -614,7 +628,7 @@ pub spec fn Coordinator.has_the_same_failures(self, before: Coordinator) -> Bool
     and @failed_at == before.failed_at
 }
 
-pub spec fn Coordinator.has_stopped(self) -> Bool { @state is :stopped(_) }
+pub spec fn Coordinator.has_stopped(self) -> Bool { @stopped_at is not none }
 
 // The coordinator is waiting for this proposal to commit, at an entry after this one.
 pub spec fn Coordinator.is_proposing(self, proposal: Configuration, index: Index) -> Bool {
@@ -627,7 +641,7 @@ pub spec fn Coordinator.bears_out(self, reason: Reason, goal: Goal) -> Bool {
     :new_leader => @commit_index < @term_start
     :uncommitted_change => @state is :proposed(_, _) or @commit_index < @configured_at
     :handing_over(id) => @is_handing_over_to(id)
-    :unexpected_change(index) => @state is :stopped(at) and at == index
+    :unexpected_change(index) => @stopped_at == index
     :no_quorum(voters, unhealthy) => (is_a_set_of(voters, @configuration)
         or identical(voters, goal.voters))
       and lacks_majority(voters, unhealthy, @healthy)

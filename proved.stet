@@ -57,7 +57,7 @@ pub fn can_overtake_a_change(edit coordinator: Coordinator, goal: Goal, calls: [
   committed_before = coordinator.commit_index
   :propose(proposal) = coordinator.next_step(goal) else return false
   for call in calls {
-    invariant coordinator.is_proposing(proposal, committed_before) or coordinator.has_stopped()
+    invariant coordinator.is_proposing(proposal, committed_before)
 
     if call is :not_appended { return false }
     if call is :committed(committed, index) and committed == proposal and index > committed_before {
@@ -71,19 +71,21 @@ pub fn can_overtake_a_change(edit coordinator: Coordinator, goal: Goal, calls: [
 }
 
 // Whatever else happens after a handoff begins, there's no further step until it's reported failed,
-// except that with timing it's given up once it has lasted the limit.
+// except that with timing it's given up once it has lasted the limit or the coordinator has
+// stopped.
 pub fn can_overtake_a_handoff(edit coordinator: Coordinator, goal: Goal, calls: [Call]) -> Bool {
   claim not result
 
   began_at = coordinator.now
   :hand_over(successor) = coordinator.next_step(goal) else return false
   for call in calls {
-    invariant coordinator.is_handing_over_since(successor, began_at) or coordinator.has_stopped()
+    invariant coordinator.is_handing_over_since(successor, began_at)
 
     if call is :handoff_failed { return false }
     step = make(edit coordinator, call) else continue
     if step is :give_up(id) and id == successor and coordinator.timing is some(timing) {
-      return i128(coordinator.now) - began_at < timing.handoff_limit
+      return coordinator.stopped_at is none
+        and i128(coordinator.now) - began_at < timing.handoff_limit
     }
 
     if step is not :wait(_) { return true }
@@ -115,7 +117,8 @@ pub fn can_leave_writes_stopped(edit coordinator: Coordinator, goal: Goal, calls
 }
 
 // Once a later configuration is reported committed, the coordinator either adopts it or never takes
-// another step. So no step starts from a configuration that's known to have been replaced.
+// another step. So no step starts from a configuration that's known to have been replaced. All it
+// may do, with timing, is give up a handoff, once, unless that has been reported failed.
 pub fn can_act_on_a_replaced_configuration(
   edit coordinator: Coordinator,
   committed: Configuration,
@@ -127,10 +130,17 @@ pub fn can_act_on_a_replaced_configuration(
   if index < coordinator.configured_at { return false }
   coordinator.report_committed(committed, index)
   if coordinator.configuration == committed and coordinator.configured_at == index { return false }
+  var may_give_up = coordinator.timing is not none
   for call in calls {
-    invariant coordinator.has_stopped()
+    invariant coordinator.has_stopped() and (may_give_up or not coordinator.is_to_give_up())
 
-    if gets_a_step(edit coordinator, call) { return true }
+    if call is :handoff_failed { may_give_up = false }
+    step = make(edit coordinator, call) else continue
+    if step is :give_up(_) and may_give_up {
+      may_give_up = false
+    } else if step is not :wait(:unexpected_change(_)) {
+      return true
+    }
   }
 
   false
@@ -208,8 +218,7 @@ pub fn can_hand_over_during_a_rest(
   var now = start, is_handing_over = false, rest: i128 = 0, failed_at = start
   for call in calls {
     invariant coordinator.timing == timing and coordinator.now == now
-    invariant coordinator.has_stopped()
-      or coordinator.has_handoffs(is_handing_over, failed_at, rest)
+    invariant coordinator.has_handoffs(is_handing_over, failed_at, rest)
 
     if call is :time(time) { now = max(now, time) }
     step = make(edit coordinator, call)

@@ -127,11 +127,11 @@ fn Coordinator.standing(self, id: Str) -> Standing {
   Standing { is_healthy: @healthy.has(id), entries_behind: max(@commit_index - held, 0) }
 }
 
-// The successor, if the handoff has lasted its limit.
-fn Coordinator.late_successor(self) -> Id? {
+// The successor, if the handoff has lasted its limit or the coordinator has stopped.
+fn Coordinator.successor_to_give_up(self) -> Id? {
   timing = try @timing
   :handing_over(id, since) = @state else return none
-  if @now >= end_of(since, timing.handoff_limit) { id } else { none }
+  if @stopped_at is not none or @now >= end_of(since, timing.handoff_limit) { id } else { none }
 }
 
 // When the rest after a failed handoff ends, unless there's none under way.
@@ -202,10 +202,10 @@ pub spec fn Coordinator.joint_stage_is_next(self, goal: Goal) -> Bool {
     and next.outgoing.size > 0
 }
 
-pub spec fn Coordinator.handoff_has_run_out(self) -> Bool {
+pub spec fn Coordinator.is_to_give_up(self) -> Bool {
   @timing is some(timing)
     and @state is :handing_over(_, since)
-    and @now - since >= timing.handoff_limit
+    and (@has_stopped() or @now - since >= timing.handoff_limit)
 }
 
 pub spec fn Coordinator.is_resting(self) -> Bool {

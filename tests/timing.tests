@@ -276,6 +276,7 @@ test "a successor that was given up goes to the back of the line" {
 test "time doesn't restart a coordinator that stopped during a handoff" {
   var coordinator = handing_over()
   coordinator.report_committed(trio_and_learner(), 41)
+  expect_at(edit coordinator, 0, Goal(["b"]), :give_up("b"))
   expect_throughout(edit coordinator, 0, 100_000, Goal(["b"]), :wait(:unexpected_change(41)))
 }
 

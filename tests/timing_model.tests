@@ -28,6 +28,7 @@ type Model {
   handoff: (Id, Time)? = none,
   rest: Int = 0,
   rest_ends_at: Time = 0,
+  stopped_at: Index? = none,
 }
 
 fn Model.is_healthy(self, id: Str) -> Bool {
@@ -104,6 +105,10 @@ fn Model.step_without_timing(self, goal: Goal, if_all_were_ready: Bool = false) 
 fn Model.next_step(edit self, goal: Goal) -> Step {
   due = @configuration.learners.intersection(goal.voters)
   @askings.push((@now, due))
+  if @stopped_at is some(index) {
+    return if @handoff is some((id, _)) { :give_up(id) } else { :wait(:unexpected_change(index)) }
+  }
+
   if @proposal is not none { return :wait(:uncommitted_change) }
   if @handoff is some((id, since)) {
     return if @now - since >= @timing.handoff_limit {
@@ -200,6 +205,13 @@ fn report(edit coordinator: Coordinator, edit model: Model, edit rng: random.Rng
   model.note_lapses()
 }
 
+// Reports a configuration that's never proposed.
+fn stop(edit coordinator: Coordinator, edit model: Model) {
+  model.commit_index += 1
+  coordinator.report_committed(Configuration(["z"]), model.commit_index)
+  if model.stopped_at is none { model.stopped_at = model.commit_index }
+}
+
 // Returns the steps that were asked for.
 fn run(seed: u64) -> List<Step> {
   var rng = random.new(seed)
@@ -229,7 +241,12 @@ fn run(seed: u64) -> List<Step> {
   var coordinator = Coordinator.with_timing("a", first, 1, term_start: 1, now: 0, timing, max_lag)
   var steps = List<Step>()
   coordinator.report_commit_index(1)
-  for _ in 0..400 {
+  for turn in 0..500 {
+    // A stop is for good, so it only comes near the end, and mostly during a handoff.
+    if turn >= 400 and rng.below(if model.handoff is none { 200 } else { 2 }) == 0 {
+      stop(edit coordinator, edit model)
+    }
+
     report(edit coordinator, edit model, edit rng)
     if rng.below(60) == 0 { goal = rng.below(goals.size) }
     if rng.below(2) == 0 { steps.push(ask(edit coordinator, edit model, goals[goal])) }
@@ -249,6 +266,7 @@ test "the runs get every answer that's about time or a named leader, many times"
   for seed in 0..100 { steps.append(run(u64(seed))) }
   expect steps.count(step => step is :propose(next) and next.is_joint()) >= 50
   expect steps.count(step => step is :give_up(_)) >= 50
+  expect steps.count(step => step is :wait(:unexpected_change(_))) >= 50
   expect steps.count(step => step is :wait(:resting(_))) >= 50
   expect steps.count(step => step is :wait(:not_steady(ids, _)) and ids.size == 2) >= 50
   expect steps.count(step => step is :wait(:overdue(learners)) and learners.size == 2) >= 50
