@@ -665,6 +665,7 @@ pub spec fn Coordinator.bears_out(self, reason: Reason, goal: Goal) -> Bool {
       and every id, standing in learners { @has_standing(id, standing) }
     :unfit_to_lead(id, :unhealthy) => goal.leader == id and not @healthy.has(id)
     :unfit_to_lead(id, :behind) => goal.leader == id and @healthy.has(id) and not @is_caught_up(id)
+    :not_taken_over(id) => goal.leader == id and @ready().has(id)
   }
 }
 

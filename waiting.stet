@@ -30,6 +30,10 @@ pub type Reason =
   | resting(until: Deadline)
   // The goal's members are committed, and this one, which is to lead, can't take over yet.
   | unfit_to_lead(Id, Unfitness)
+  // The goal's members are committed, and three handoffs to this one, which is to lead, have
+  // failed. There are no more until a step is asked for with a goal that doesn't name it as the
+  // leader.
+  | not_taken_over(Id)
 
 // What's wrong with the member that's to lead. If both are, it's unhealthy.
 pub type Unfitness = unhealthy | behind
@@ -63,6 +67,7 @@ pub Reason is Shown {
       :resting(until) => "resting until {until} after a failed handoff"
       :unfit_to_lead(id, :unhealthy) => "{id}, which is to lead, isn't healthy"
       :unfit_to_lead(id, :behind) => "{id}, which is to lead, is behind"
+      :not_taken_over(id) => "{id}, which is to lead, hasn't taken over"
     }
   }
 }

@@ -45,6 +45,7 @@ test "a reason says what it's about" {
   expect "{Reason.resting(6000)}" == "resting until 6000 after a failed handoff"
   expect "{Reason.unfit_to_lead("c", :unhealthy)}" == "c, which is to lead, isn't healthy"
   expect "{Reason.unfit_to_lead("c", :behind)}" == "c, which is to lead, is behind"
+  expect "{Reason.not_taken_over("c")}" == "c, which is to lead, hasn't taken over"
   expect "{Reason.new_leader}" == "waiting for the leader's first entry to commit"
   expect "{Reason.uncommitted_change}" == "waiting for the last configuration change to commit"
   expect "{Reason.unexpected_change(7)}" == "stopped by an unexpected configuration at entry 7"

@@ -45,7 +45,7 @@ test "a departing leader doesn't wait for a named member that's unhealthy or beh
 
 test "a named member that never takes over doesn't hold up a change" {
   var coordinator = leading(a_leaving())
-  for id in ["d", "b", "c", "d", "b"] {
+  for id in ["d", "b", "c", "d", "b", "c", "d", "b", "c", "d"] {
     expect coordinator.next_step(without_a("d")) == :hand_over(id)
     coordinator.report_handoff_failed()
   }
@@ -144,11 +144,30 @@ test "a leader that keeps its vote finishes the change before it hands over" {
   expect coordinator.next_step(goal) == :hand_over("b")
 }
 
-test "at the goal no other member will do, however often the handoff fails" {
-  var coordinator = leading(trio())
-  for _ in 0..3 {
-    expect coordinator.next_step(led_by("c")) == :hand_over("c")
+// Expects a handoff to the named member this many times, and reports that each one failed.
+fn fail_handoffs(edit coordinator: Coordinator, named: Id, times: Int) {
+  for _ in 0..times {
+    expect coordinator.next_step(led_by(named)) == :hand_over(named)
     coordinator.report_handoff_failed()
+  }
+}
+
+test "at the goal no other member will do, and the named one gets three handoffs" {
+  var coordinator = leading(trio())
+  for _ in 0..2 {
+    fail_handoffs(edit coordinator, "c", 3)
+    for _ in 0..1000 {
+      expect coordinator.next_step(led_by("c")) == :wait(:not_taken_over("c"))
+    }
+
+    coordinator.report_health("c", false)
+    expect coordinator.next_step(led_by("c")) == :wait(:unfit_to_lead("c", :unhealthy))
+    coordinator.report_health("c", true)
+    coordinator.report_progress("c", 40)
+    expect coordinator.next_step(led_by("c")) == :wait(:unfit_to_lead("c", :behind))
+    coordinator.report_progress("c", 41)
+    expect coordinator.next_step(led_by("c")) == :wait(:not_taken_over("c"))
+    expect coordinator.next_step(led_by(none)) == :done
   }
 }
 
@@ -197,6 +216,29 @@ test "with timing, a handoff to the named member has a limit and a rest, and sil
   expect coordinator.next_step(led_by("c")) == :wait(:resting(6000))
   coordinator.report_time(6000)
   expect coordinator.next_step(led_by("c")) == :hand_over("c")
+}
+
+test "with timing, the third failure ends the handoffs, and its rest still holds for another" {
+  var coordinator = leading_with_timing()
+  for (start, next) in [(0, 6000), (6000, 17_000), (17_000, 19_000)] {
+    expect step_at(edit coordinator, start, led_by("c")) == :hand_over("c")
+    expect step_at(edit coordinator, start + 1000, led_by("c")) == :give_up("c")
+    for now in start + 2000..next by 1000 {
+      expect step_at(edit coordinator, now, led_by("c")) == :wait(:resting(next))
+    }
+  }
+
+  if each(true, false) {
+    for now in 19_000..=3_600_000 by 1000 {
+      expect step_at(edit coordinator, now, led_by("c")) == :wait(:not_taken_over("c"))
+    }
+  } else {
+    for now in 19_000..38_000 by 1000 {
+      expect step_at(edit coordinator, now, led_by("b")) == :wait(:resting(38_000))
+    }
+
+    expect step_at(edit coordinator, 38_000, led_by("b")) == :hand_over("b")
+  }
 }
 
 test "with timing, a stop during a handoff gives it up at once, and only once" {
