@@ -235,6 +235,47 @@ pub fn can_hand_over_during_a_rest(
   false
 }
 
+// Whatever the calls are, with timing or without, a leader that keeps its vote stops the writes at
+// most three times for a member that stays named. It never says that the member hasn't taken over
+// after fewer tries.
+pub fn can_miscount_handoffs(
+  leader: Str,
+  latest: Configuration,
+  latest_at: Index,
+  term_start: Index,
+  start: Time,
+  timing: Timing?,
+  max_lag: Size,
+  named: Id,
+  calls: [Call],
+) -> Bool {
+  require term_start >= 1
+  claim not result
+
+  var coordinator = if timing is some(settings) {
+    Coordinator.with_timing(leader, latest, latest_at, term_start, start, settings, max_lag)
+  } else {
+    Coordinator(leader, latest, latest_at, term_start, max_lag)
+  }
+
+  var handoffs = 0
+  for call in calls {
+    step = make(edit coordinator, call) else continue
+    :next_step(goal) = call else continue
+    if goal.leader != named {
+      handoffs = 0
+    } else if step is :hand_over(_) {
+      if not coordinator.configuration.lasting_voters(goal).has(coordinator.leader) { continue }
+      if handoffs == 3 { return true }
+      handoffs += 1
+    } else if step is :wait(:not_taken_over(_)) and handoffs < 3 {
+      return true
+    }
+  }
+
+  false
+}
+
 // Any goal is at most three changes away.
 pub fn after_three_changes(start: Configuration, goal: Goal) -> Configuration {
   claim is_at(result, goal)

@@ -24,6 +24,8 @@ type Model {
   lapses: Set<(Id, Time)> = Set(),
   // When each step was asked for, and who was due a vote.
   askings: List<(Time, Set<Id>)> = [],
+  // The leader that each asking's goal named, and whether it got a handoff in place of done.
+  namings: List<(Id?, Bool)> = [],
   proposal: Configuration? = none,
   handoff: (Id, Time)? = none,
   rest: Int = 0,
@@ -80,6 +82,12 @@ fn Model.is_out_of_patience(self, id: Str) -> Bool {
   false
 }
 
+// The handoffs in place of done since the last asking that didn't name this member.
+fn Model.handoffs_to(self, id: Id) -> Int {
+  start = @namings.find_last_where(naming => naming.0 != id) else -1
+  @namings[start + 1..].count(naming => naming.1)
+}
+
 fn Model.fail_handoff(edit self) {
   if @handoff is none { return }
   @handoff = none
@@ -98,7 +106,10 @@ fn Model.step_without_timing(self, goal: Goal, if_all_were_ready: Bool = false) 
   step = untimed.next_step(Goal(goal.voters.keys(), goal.learners.keys()))
   named = goal.leader else return step
   if step is not :done or named == "a" { return step }
-  if @is_healthy(named) and @is_caught_up(named) { return :hand_over(named) }
+  if @is_healthy(named) and @is_caught_up(named) {
+    return if @handoffs_to(named) < 3 { :hand_over(named) } else { :wait(:not_taken_over(named)) }
+  }
+
   :wait(:unfit_to_lead(named, if @is_healthy(named) { :behind } else { :unhealthy }))
 }
 
@@ -151,6 +162,7 @@ fn ask(edit coordinator: Coordinator, edit model: Model, goal: Goal) -> Step {
     expect step == expected
   }
 
+  model.namings.push((goal.leader, step is :hand_over(_) and not model.configuration.is_joint()))
   match step {
     :propose(next) => model.proposal = next
     :hand_over(id) => {
@@ -272,4 +284,5 @@ test "the runs get every answer that's about time or a named leader, many times"
   expect steps.count(step => step is :wait(:overdue(learners)) and learners.size == 2) >= 50
   expect steps.count(step => step is :wait(:unfit_to_lead(_, :unhealthy))) >= 50
   expect steps.count(step => step is :wait(:unfit_to_lead(_, :behind))) >= 50
+  expect steps.count(step => step is :wait(:not_taken_over(_))) >= 50
 }
