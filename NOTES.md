@@ -11,15 +11,16 @@
 4. No step is proposed unless the members that are healthy now could form its quorum. Giving up a handoff needs none.
 5. A newcomer gets a vote only after it has been a learner and has caught up.
 6. A leader never proposes its own removal. It hands over first, to a healthy, caught-up voter that stays.
-7. A group whose members are healthy and caught up isn't kept waiting, except to wait out a steady time or a rest, and ends with exactly the members that I asked for.
+7. A group whose members are healthy and caught up isn't kept waiting, except to wait out a steady time or a rest, or for a named leader that hasn't taken over, and ends with exactly the members that I asked for.
 8. A leader that has been told that it can't reach a majority never tells me to shut members down.
 9. With timing on, nobody gets a vote without having been a healthy, caught-up learner for the whole steady time up to that step.
 10. With timing on, no handoff starts during a rest.
 11. Time never ends a pending proposal or restarts a stopped coordinator.
 12. When a goal names a leader, only that member's coordinator ever says done.
-13. A goal that names no leader gets every answer that it got before goals could name one.
+13. A goal that names no leader gets every answer that it got before goals could name one, except that a stop gives up a handoff.
 14. A healthy group whose log does what README.md asks reaches the members that I asked for, even while those left out keep running.
 15. With timing on, a coordinator that stops never leaves my writes stopped.
+16. A coordinator makes at most three handoffs in place of done while the same member stays named.
 
 ## Other rules
 - Leaving the joint stage needs a majority of the old voters as well as the new, though Raft would do without the old.
@@ -31,6 +32,7 @@
 - Fit members take turns as the successor. Those that haven't been tried come first: the named leader, then one that the goal keeps as a voter, then the one with the longest log, then the first by name. After them comes the one whose last handoff failed longest ago.
 - During a change, the named leader is only a successor if it already has a vote that the next configuration keeps.
 - A handoff lasts until it's reported failed or given up, even if the successor is reported unhealthy, or the goal names another leader or none.
+- A handoff in place of done is counted when it starts. So if the count starts again while one is under way, that one isn't among the next three.
 - A proposal counts as committed when an equal configuration is reported at any entry beyond the commit index that it was made at. Any other report of an entry after the current configuration's stops the coordinator, even if it equals the proposal or the current configuration.
 - A leader that has no vote in its own configuration hands over before anything else.
 - The leader always counts as caught up. If it's reported unhealthy, it doesn't count toward a quorum.

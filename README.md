@@ -79,6 +79,7 @@ A member is *caught up* if it has the current configuration's entry and an entry
 | `:overdue(learners)` | Only with timing. These have been due a vote for too long. It maps each name to a `Standing { is_healthy, entries_behind }`. |
 | `:resting(until)` | Only with timing. The rest after a failed handoff is all that holds up the next one. |
 | `:unfit_to_lead(id, unfitness)` | All that's left is for the goal's leader to take over, and it's `:unhealthy` or `:behind` (`:unhealthy`, if both). |
+| `:not_taken_over(id)` | All that's left is for the goal's leader to take over, and though it looks fit, three handoffs to it have failed. To try again, ask once with a goal that names another leader or none. |
 | `:unexpected_change(index)` | A configuration was committed that this coordinator didn't propose. Make a new coordinator from the log, which knows of no handoff. With timing, one that was under way has been given up by now. **Without timing, end it yourself, and take writes again.** |
 
 Steps, reasons and configurations print as text. A `Configuration` and a `Goal` can be written as JSON or bytes, and are checked when they're read.
@@ -95,15 +96,15 @@ successor.next_step(goal)    // On c, this is :done once its first entry has com
 ```
 
 1. Give that goal to every member, **before** a hands over. If c still has a goal that names a, it hands back.
-2. Carry out a's steps. If c is unhealthy or behind, the reason is `:unfit_to_lead`, and you can wait or name b.
+2. Carry out a's steps. If c is unhealthy or behind, the reason is `:unfit_to_lead`, and you can wait or name b. If three handoffs to c fail, it's `:not_taken_over`.
 3. Wait for `:done`, which only c's coordinator says, and confirm that c still leads.
 4. Check that the group can spare a, with `configuration.has_quorum(ids)` of the other members that are up and caught up. `:done` doesn't say that, since a may be part of its quorum.
 5. Reboot a. Afterward, drop the name, or keep it to have leadership return to c after any election.
 
 The name also works with a change of members:
 
-- **A leader that keeps its vote** finishes the change first. It then hands over to the named member and no other, however often that fails. With timing, the limit and the rest apply as they do to any handoff.
-- **A leader that's losing its vote, or has none,** prefers the named member, if that's a voter that stays. If the member is unhealthy or behind, or it's another's turn after a failed handoff, someone else takes over and hands on to it at the end.
+- **A leader that keeps its vote** finishes the change first. It then hands over to the named member and no other, at most three times. The count starts again when you ask with a goal that doesn't name that member as the leader, whatever the answer, and with each new coordinator. With timing, the limit and the rest apply as they do to any handoff.
+- **A leader that's losing its vote, or has none,** prefers the named member, if that's a voter that stays. If the member is unhealthy or behind, or it's another's turn after a failed handoff, someone else takes over and hands on to it at the end. These handoffs have no limit on their number, and don't count toward the three.
 - **You can change or drop the name at any asking.** A handoff that's under way still lasts until it fails or is given up.
 
 The name is kept in JSON and bytes, and goals that were stored before there were names read as naming nobody. **Upgrade every member before you share a goal that this version wrote.** An earlier version ignores the name in JSON, and refuses the bytes, even of a goal that names nobody.
@@ -178,7 +179,8 @@ These hold for one coordinator of any group, with timing or without, given what 
 **A named leader**
 - When a goal names a leader, only that member's coordinator says `:done`.
 - At any one asking, the name only changes who succeeds a departing leader, and what comes in place of `:done`. It can still delay later steps: they wait for a handoff to the named member, and if that fails, the next handoff waits out the rest.
-- In place of `:done`, a leader that isn't the named member hands over to it, after any rest. If that member isn't ready, and only then, the reason is `:unfit_to_lead`, with what's wrong.
+- In place of `:done`, a leader that isn't the named member hands over to it, after any rest, unless it has done so three times. If that member isn't ready, and only then, the reason is `:unfit_to_lead`, with what's wrong.
+- Whatever calls you make, there are at most three handoffs in place of `:done` while the same member stays named. The reason is `:not_taken_over` exactly when a fourth, or the rest before it, would be next.
 - A goal reads back from JSON and from bytes equal to itself.
 
 **Progress**
@@ -194,7 +196,7 @@ These hold for one coordinator of any group, with timing or without, given what 
 - `:give_up` is returned exactly when a handoff that's under way has lasted the limit, or the coordinator has stopped during it. It names the successor, and counts as one failure.
 - Whatever calls you make, a handoff is never forgotten with your writes stopped. Until you report it failed, every answer is `:give_up` or, within the limit, `:handing_over`.
 - `:overdue` is returned exactly when a learner is overdue, the present voters have a healthy majority, and none of `:new_leader`, `:uncommitted_change`, `:handing_over` and `:unexpected_change` applies. It names just the overdue learners, with the right numbers. The times in `:not_steady` and `:resting` are exact.
-- If the voters and newcomers are all ready, and none of those four reasons applies, the group only waits out a steady time or a rest.
+- If the voters and newcomers are all ready, and none of those four reasons applies, the group only waits out a steady time or a rest, or for a named leader that hasn't taken over.
 - Time never ends a pending proposal or restarts a stopped coordinator. A time that isn't later, or that's reported without timing, changes nothing.
 - `Timing` accepts exactly the settings described above.
 
@@ -207,7 +209,7 @@ These hold for one coordinator of any group, with timing or without, given what 
 - That a whole group stays safe across leaders, and reaches its goal once the faults end. tests/raft.tests runs the package in a small Raft of six machines. It has partitions, leaders that crash, wrong health reports, changing goals, named leaders, refused proposals, commits that are reported late or twice, messages that are lost, repeated or delayed, and learners that lose their disks. It runs both with timing and without. It also checks that during a change, somebody could be elected without any one machine that the quorums can spare.
 - That a healthy group reaches its goal while the members that it leaves out keep running. tests/elections.tests gives that Raft election timers and the four rules about them, and draws groups and changing goals. Only a handoff changes the leader there, unless a machine that was left out is taken back, which may cost an election. It also checks that a lost leader is replaced, by a learner if need be.
 - That the timing rules together give the answers described here. tests/timing_model.tests compares them with a model that remembers every millisecond.
-- Which reason is given when several are true, apart from `:overdue`, `:resting` and `:unfit_to_lead`, and that mending the members that the reasons name clears the way.
+- Which reason is given when several are true, apart from `:overdue`, `:resting`, `:unfit_to_lead` and `:not_taken_over`, and that mending the members that the reasons name clears the way.
 - Which error a bad list of names or a bad setting gets, the defaults of `max_lag` and the settings, the text, JSON and bytes forms, and that goals stored by an earlier version still read.
 
 That indexes aren't negative, that `term_start` is at least 1, and that `max_lag` is from 0 to 2^56, is checked at run time, by a panic.

@@ -9,6 +9,7 @@ import ./timing { Deadline, Time, Timing, end_of }
 import ./waiting { Reason, Standing, is_a_set_of, lacks_majority, obstacle }
 
 const default_max_lag = 100
+const max_handoffs_to_named = 3
 
 pub type Step =
   // Append this configuration to the log, and start using it at once.
@@ -58,6 +59,9 @@ pub unique type Coordinator {
   failed_handoffs: Int,
   // The failed handoffs are numbered from 1, and this has the number of each member's latest.
   last_failures: Map<Id, Int>,
+  // The leader that the last asking's goal named, and its handoffs in place of `:done` so far.
+  named: Id?,
+  handoffs_to_named: Int,
   state: State,
   // The entry of the unexpected configuration that stopped the coordinator, if one has.
   internal readonly stopped_at: Index?,
@@ -76,6 +80,7 @@ pub unique type Coordinator {
 }
   claim @term_start >= 1
   claim every id: Id { 0 <= (@last_failures.get(id) else 0) <= @failed_handoffs }
+  claim 0 <= @handoffs_to_named <= max_handoffs_to_named
   claim if @state is :proposed(_, after) { after >= @configured_at }
   claim every id: Id {
     if @unbroken_since.get(id) is some(since) {
@@ -97,6 +102,9 @@ pub unique type Coordinator {
     identical(@unbroken_since, old @unbroken_since)
   }
   claim every method except [next_step] { identical(@due_since, old @due_since) }
+  claim every method except [next_step] {
+    @named == old @named and @handoffs_to_named == old @handoffs_to_named
+  }
   claim every method except [report_progress] { identical(@progress, old @progress) }
   claim every method except [report_commit_index, report_committed] {
     @commit_index == old @commit_index
@@ -138,6 +146,7 @@ pub fn Coordinator.new(
   claim identical(result.configuration, old latest) and result.configured_at == latest_at
   claim result.state is :idle and result.commit_index == 0 and result.progress.is_empty()
   claim result.last_failures.is_empty() and result.timing is none and not result.has_stopped()
+  claim result.handoffs_to_named == 0
   claim every id: Id { result.healthy.has(id) == (id == leader) }
 
   var healthy = Set<Id>()
@@ -153,6 +162,8 @@ pub fn Coordinator.new(
     progress: Map(),
     failed_handoffs: 0,
     last_failures: Map(),
+    named: none,
+    handoffs_to_named: 0,
     state: :idle,
     stopped_at: none,
     timing: none,
@@ -378,14 +389,35 @@ pub fn Coordinator.next_step(edit self, goal: Goal) -> Step {
     }
   }
 
+  // Only a handoff in place of `:done` counts, and every asking forgets those to anyone it doesn't
+  // name.
+  claim every id: Id {
+    @handoffs_to(id)
+      == if goal.leader != id {
+        0
+      } else if result is :hand_over(_) and (old self).has_finished_the_change(goal) {
+        (old self).handoffs_to(id) + 1
+      } else {
+        (old self).handoffs_to(id)
+      }
+  }
+
   step = @plan(goal)
+  if @named != goal.leader {
+    @named = goal.leader
+    @handoffs_to_named = 0
+  }
+
   if @timing is not none {
     @due_since = start_times(@configuration.learners.intersection(goal.voters), @due_since, @now)
   }
 
   match step {
     :propose(next) => @state = :proposed(next, after: @commit_index)
-    :hand_over(id) => @state = :handing_over(id, since: @now)
+    :hand_over(id) => {
+      if @configuration.lasting_voters(goal).has(@leader) { @handoffs_to_named += 1 }
+      @state = :handing_over(id, since: @now)
+    }
     :give_up(_) => @report_handoff_failed()
     :wait(_) | :done => {}
   }
@@ -410,19 +442,28 @@ fn Coordinator.plan(self, goal: Goal) -> Step {
           and @is_ready_for(@configuration))
         or (goal.leader is some(named)
           and @is_to_make_way_for(named, goal)
-          and @ready().has(named)))
+          and @ready().has(named)
+          and @handoffs_to(named) < 3))
   }
 
   // The goal's leader is only waited for once nothing else is left to do.
   claim (result is :wait(:unfit_to_lead(_, _)))
     == (goal.leader is some(named) and @is_to_make_way_for(named, goal) and not @ready().has(named))
 
+  // After three handoffs to it, that's the reason in place of the next handoff or rest.
+  claim (result is :wait(:not_taken_over(_)))
+    == (goal.leader is some(named)
+      and @is_to_make_way_for(named, goal)
+      and @ready().has(named)
+      and @handoffs_to(named) == 3)
+
   claim if result is :hand_over(_) { not @is_resting() }
 
   // A group whose voters are in good shape is never kept waiting, whatever its read replicas do,
-  // except to wait out a steady time or a rest.
+  // except to wait out a steady time or a rest, or for a named leader that hasn't taken over.
   claim if @is_settled() and @voters_are_ready(goal) and result is :wait(reason) {
-    @timing is not none and reason is :not_steady(_, _) | :overdue(_) | :resting(_)
+    reason is :not_taken_over(_)
+      or (@timing is not none and reason is :not_steady(_, _) | :overdue(_) | :resting(_))
   }
 
   // An overdue learner comes before every other reason about members, but the voters' own majority.
@@ -499,8 +540,15 @@ fn Coordinator.last_step(self, goal: Goal) -> Step {
   if named == @leader { return :done }
   if not @healthy.has(named) { return :wait(:unfit_to_lead(named, :unhealthy)) }
   if not @is_caught_up(named) { return :wait(:unfit_to_lead(named, :behind)) }
+  if @handoffs_to(named) == max_handoffs_to_named { return :wait(:not_taken_over(named)) }
   if @rest_ends_at() is some(until) { return :wait(:resting(until)) }
   :hand_over(named)
+}
+
+// How many handoffs a member has had in place of `:done`, since the last asking that didn't name
+// it.
+internal fn Coordinator.handoffs_to(self, id: Str) -> Int {
+  if @named == id { @handoffs_to_named } else { 0 }
 }
 
 // The best of these to lead next. They take turns, so that one member that looks fit and never
@@ -665,7 +713,7 @@ pub spec fn Coordinator.bears_out(self, reason: Reason, goal: Goal) -> Bool {
       and every id, standing in learners { @has_standing(id, standing) }
     :unfit_to_lead(id, :unhealthy) => goal.leader == id and not @healthy.has(id)
     :unfit_to_lead(id, :behind) => goal.leader == id and @healthy.has(id) and not @is_caught_up(id)
-    :not_taken_over(id) => goal.leader == id and @ready().has(id)
+    :not_taken_over(id) => goal.leader == id and @ready().has(id) and @handoffs_to(id) == 3
   }
 }
 
@@ -682,7 +730,9 @@ pub proof fn a_name_holds_up_no_change(coordinator: Coordinator, unnamed: Goal, 
     match before {
       :propose(_) | :give_up(_) | :wait(_) => identical(after, before)
       :hand_over(_) => after is :hand_over(_)
-      :done => after is :done | :hand_over(_) | :wait(:unfit_to_lead(_, _) | :resting(_))
+      :done => after is :done
+        | :hand_over(_)
+        | :wait(:unfit_to_lead(_, _) | :not_taken_over(_) | :resting(_))
     }
   }
 }

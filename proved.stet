@@ -260,6 +260,8 @@ pub fn can_miscount_handoffs(
 
   var handoffs = 0
   for call in calls {
+    invariant handoffs == coordinator.handoffs_to(named)
+
     step = make(edit coordinator, call) else continue
     :next_step(goal) = call else continue
     if goal.leader != named {

@@ -171,6 +171,56 @@ test "at the goal no other member will do, and the named one gets three handoffs
   }
 }
 
+test "the count starts again at any asking that doesn't name the member, whatever its answer" {
+  var coordinator = leading(trio())
+  fail_handoffs(edit coordinator, "c", 2)
+  expect coordinator.next_step(led_by("c")) == :hand_over("c")
+  goal = each(led_by("a"), led_by("b"), led_by(none))
+  expect coordinator.next_step(goal) == :wait(:handing_over("c"))
+  coordinator.report_handoff_failed()
+  fail_handoffs(edit coordinator, "c", 3)
+  expect coordinator.next_step(led_by("c")) == :wait(:not_taken_over("c"))
+}
+
+test "the count lasts through a change of members that keeps the name" {
+  goal = Goal(["a", "b", "c"], ["r"], leader: "c")
+  with_replica = Configuration(["a", "b", "c"], ["r"])
+  var coordinator = leading(trio())
+  fail_handoffs(edit coordinator, "c", 3)
+  expect coordinator.next_step(goal) == :propose(with_replica)
+  coordinator.report_committed(with_replica, 42)
+  replicate(edit coordinator, "b c", 42)
+  expect coordinator.next_step(goal) == :wait(:not_taken_over("c"))
+}
+
+test "a departing leader's handoffs don't count, and aren't limited by those that do" {
+  leaving = Configuration(["c"], outgoing: ["a", "b", "c"])
+  earlier = each(0..=3)
+  var coordinator = leading(trio())
+  fail_handoffs(edit coordinator, "c", earlier)
+  expect coordinator.next_step(Goal(["c"], leader: "c")) == :propose(leaving)
+  coordinator.report_committed(leaving, 42)
+  replicate(edit coordinator, "b c", 42)
+  for _ in 0..10 {
+    expect coordinator.next_step(Goal(["c"], leader: "c")) == :hand_over("c")
+    coordinator.report_handoff_failed()
+  }
+
+  expect coordinator.next_step(led_by("c")) == :propose(trio())
+  coordinator.report_committed(trio(), 43)
+  replicate(edit coordinator, "b c", 43)
+  fail_handoffs(edit coordinator, "c", 3 - earlier)
+  expect coordinator.next_step(led_by("c")) == :wait(:not_taken_over("c"))
+}
+
+test "a leader that has no vote has no limit, even at the goal" {
+  var coordinator = leading(Configuration(["c"], ["a"]))
+  for _ in 0..10 {
+    expect coordinator.next_step(Goal(["c"], ["a"], leader: "c")) == :hand_over("c")
+    coordinator.report_handoff_failed()
+  }
+}
+
 test "a handoff that's under way isn't ended by changing or dropping the name" {
   var coordinator = leading(trio())
   expect coordinator.next_step(led_by("c")) == :hand_over("c")
