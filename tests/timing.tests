@@ -193,6 +193,35 @@ test "a learner that doesn't catch up is overdue, and still gets its vote once i
   expect_at(edit coordinator, 611_000, without_c(), :propose(c_leaving()), index: 5041)
 }
 
+// Once a second, 101 entries commit, and d confirms them 1 ms later. Returns the step asked for
+// after each of this many batches.
+fn steps_in_batches(batches: Int, max_lag: Size) -> List<Step> {
+  var coordinator = Coordinator.with_timing("a", trio_and_learner(), 40, 41, 0, Timing(), max_lag)
+  var steps = List<Step>()
+  report(edit coordinator, 0)
+  for batch in 1..=batches {
+    index = 41 + 101 * batch
+    report(edit coordinator, 1000 * batch, "b c", index)
+    coordinator.report_health("d", true)
+    coordinator.report_time(1000 * batch + 1)
+    coordinator.report_progress("d", index)
+    steps.push(coordinator.next_step(without_c()))
+  }
+
+  steps
+}
+
+test "an overdue learner that looks perfect is said to have only just caught up" {
+  steps = steps_in_batches(601, max_lag: 100)
+  expect steps[599] == d_is_steady_at(610_001)
+  expect "{steps[600]}"
+    == "overdue for a vote: d (healthy, 0 entries behind, caught up and healthy since 601001)"
+}
+
+test "a lag that allows for a whole batch gets that learner its vote" {
+  expect steps_in_batches(10, max_lag: 101).last() == :propose(c_leaving())
+}
+
 // d was due a vote at time 0, and has never been heard from. Its patience has just ended.
 fn out_of_patience(latest: Configuration, goal: Goal) -> Coordinator {
   var coordinator = leading(latest)
