@@ -472,6 +472,11 @@ fn Coordinator.plan(self, goal: Goal) -> Step {
       and @configuration.has_quorum(@healthy)
       and any id: Id { @is_overdue(id, goal) })
 
+  // No overdue learner looks perfect. What's said of each shows why it has no vote.
+  claim if result is :wait(:overdue(learners)) {
+    every _, standing in learners { @shows_a_fault(standing) }
+  }
+
   // A leader that keeps its vote only hands over to the goal's leader. For any other, none of the
   // fit members that keep their votes would be a better successor.
   claim if result is :hand_over(id) and @configuration.next_toward(goal) returns next {

@@ -195,6 +195,15 @@ pub spec fn Coordinator.has_standing(self, id: Str, standing: Standing) -> Bool 
     and standing.entries_behind == max(@commit_index - (@progress.get(id) else 0), 0)
 }
 
+// The learner is unhealthy, lacks committed entries, or had a break within the steady time.
+pub spec fn Coordinator.shows_a_fault(self, standing: Standing) -> Bool {
+  if standing.unbroken_since is some(since) {
+    @timing is some(timing) and 0 <= @now - since < timing.steady_time
+  } else {
+    not standing.is_healthy or standing.entries_behind > 0
+  }
+}
+
 // There's no joint stage to end, handoff to make, or learner to add or drop before it.
 pub spec fn Coordinator.joint_stage_is_next(self, goal: Goal) -> Bool {
   @configuration.voters.has(@leader)

@@ -1,7 +1,7 @@
 // Why a group can't take its next step yet.
 
 import ./configuration { Configuration, Id, Index, listed }
-import ./timing { Deadline }
+import ./timing { Deadline, Time }
 
 pub type Reason =
   // The leader hasn't committed an entry of its own. Until it has, a change that an earlier leader
@@ -38,8 +38,14 @@ pub type Reason =
 // What's wrong with the member that's to lead. If both are, it's unhealthy.
 pub type Unfitness = unhealthy | behind
 
-// How an overdue learner is doing. `entries_behind` is counted from the commit index.
-pub data Standing { is_healthy: Bool, entries_behind: Index }
+// How an overdue learner is doing.
+pub data Standing {
+  is_healthy: Bool,
+  // This is counted from the commit index.
+  entries_behind: Index,
+  // If it's healthy and caught up, since when it has been so without a break.
+  unbroken_since: Time? = none,
+}
 
 pub Standing is Shown {
   fn text(self) -> Text {

@@ -147,7 +147,11 @@ fn Model.next_step(edit self, goal: Goal) -> Step {
 }
 
 fn Model.standing(self, id: Str) -> Standing {
-  Standing { is_healthy: @is_healthy(id), entries_behind: max(0, @commit_index - @held(id)) }
+  Standing {
+    is_healthy: @is_healthy(id),
+    entries_behind: max(0, @commit_index - @held(id)),
+    unbroken_since: if @is_fit_learner(id) { @now - @unbroken_time(id) } else { none },
+  }
 }
 
 // Asks both for a step, and returns the answer that they agree on.
