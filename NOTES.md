@@ -17,7 +17,7 @@
 10. With timing on, no handoff starts during a rest.
 11. Time never ends a pending proposal or restarts a stopped coordinator.
 12. When a goal names a leader, only that member's coordinator ever says done.
-13. A goal that names no leader gets every answer that it got before goals could name one, except that a stop gives up a handoff.
+13. A goal that names no leader gets every answer that it got before goals could name one, except that with timing a stop gives up a handoff, and an overdue learner that's healthy and caught up comes with the time since which it has been so.
 14. A healthy group whose log does what README.md asks reaches the members that I asked for, even while those left out keep running.
 15. With timing on, a coordinator that stops never leaves my writes stopped.
 16. A coordinator makes at most three handoffs in place of done while the same member stays named.

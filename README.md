@@ -59,6 +59,8 @@ A leader makes one `Coordinator` when it's elected, and drops it when it steps d
 
 A member is *caught up* if it has the current configuration's entry and an entry of this leader's, and is at most `max_lag` entries behind the commit index. Set that to what a follower can take in well within an election timeout.
 
+**If your log commits in batches,** `max_lag` has to be at least the largest batch, times the number of batches that can commit before a healthy learner confirms the first of them. With timing, a learner that confirms a larger batch even 1 ms after the quorum has a break each time, and may never get its vote. You'd see an overdue learner whose `unbroken_since` keeps moving. If a follower couldn't take in that many entries well within an election timeout, make the batches smaller.
+
 | Step | What to do |
 |-|-|
 | `:propose(configuration)` | Append it to the log. |
@@ -76,7 +78,7 @@ A member is *caught up* if it has the current configuration's entry and an entry
 | `:unhealthy_learners(ids)` | These are due a vote, and aren't healthy. |
 | `:catching_up(ids)` | These are too far behind to get a vote or to make up a quorum. |
 | `:not_steady(ids, until)` | Only with timing. These newcomers are all that holds up the joint stage, and without a break they'll all be steady at that time. |
-| `:overdue(learners)` | Only with timing. These have been due a vote for too long. It maps each name to a `Standing { is_healthy, entries_behind }`. |
+| `:overdue(learners)` | Only with timing. These have been due a vote for too long. It maps each name to a `Standing { is_healthy, entries_behind, unbroken_since }`. For one that's healthy and caught up, the last is since when it has been so without a break, and otherwise it's `none`. |
 | `:resting(until)` | Only with timing. The rest after a failed handoff is all that holds up the next one. |
 | `:unfit_to_lead(id, unfitness)` | All that's left is for the goal's leader to take over, and it's `:unhealthy` or `:behind` (`:unhealthy`, if both). |
 | `:not_taken_over(id)` | All that's left is for the goal's leader to take over, and though it looks fit, three handoffs to it have failed. To try again, ask once with a goal that names another leader or none. |
@@ -195,7 +197,7 @@ These hold for one coordinator of any group, with timing or without, given what 
 - Time takes a member's health exactly when its silence ends, and never takes the leader's.
 - `:give_up` is returned exactly when a handoff that's under way has lasted the limit, or the coordinator has stopped during it. It names the successor, and counts as one failure.
 - Whatever calls you make, a handoff is never forgotten with your writes stopped. Until you report it failed, every answer is `:give_up` or, within the limit, `:handing_over`.
-- `:overdue` is returned exactly when a learner is overdue, the present voters have a healthy majority, and none of `:new_leader`, `:uncommitted_change`, `:handing_over` and `:unexpected_change` applies. It names just the overdue learners, with the right numbers. The times in `:not_steady` and `:resting` are exact.
+- `:overdue` is returned exactly when a learner is overdue, the present voters have a healthy majority, and none of `:new_leader`, `:uncommitted_change`, `:handing_over` and `:unexpected_change` applies. It names just the overdue learners, with the right numbers, and for one that's ready, the time of its last break. So each is shown as unhealthy, behind, or ready for less than the steady time. The times in `:not_steady` and `:resting` are exact.
 - If the voters and newcomers are all ready, and none of those four reasons applies, the group only waits out a steady time or a rest, or for a named leader that hasn't taken over.
 - Time never ends a pending proposal or restarts a stopped coordinator. A time that isn't later, or that's reported without timing, changes nothing.
 - `Timing` accepts exactly the settings described above.

@@ -124,7 +124,12 @@ fn Coordinator.overdue_newcomers(self, next: Configuration) -> Map<Id, Standing>
 
 fn Coordinator.standing(self, id: Str) -> Standing {
   held = @progress.get(id) else 0
-  Standing { is_healthy: @healthy.has(id), entries_behind: max(@commit_index - held, 0) }
+  is_healthy = @healthy.has(id)
+  Standing {
+    is_healthy,
+    entries_behind: max(@commit_index - held, 0),
+    unbroken_since: if is_healthy and @is_caught_up(id) { @last_break(id) } else { none },
+  }
 }
 
 // The successor, if the handoff has lasted its limit or the coordinator has stopped.
@@ -193,6 +198,8 @@ pub spec fn Coordinator.is_out_of_patience(self, id: Str) -> Bool {
 pub spec fn Coordinator.has_standing(self, id: Str, standing: Standing) -> Bool {
   standing.is_healthy == @healthy.has(id)
     and standing.entries_behind == max(@commit_index - (@progress.get(id) else 0), 0)
+    and standing.unbroken_since
+      == if @healthy.has(id) and @is_caught_up(id) { some(@last_break(id)) } else { none }
 }
 
 // The learner is unhealthy, lacks committed entries, or had a break within the steady time.

@@ -50,7 +50,10 @@ pub data Standing {
 pub Standing is Shown {
   fn text(self) -> Text {
     health = if @is_healthy { "healthy" } else { "not healthy" }
-    "{health}, {@entries_behind} {if @entries_behind == 1 { "entry" } else { "entries" }} behind"
+    entries = if @entries_behind == 1 { "entry" } else { "entries" }
+    text = "{health}, {@entries_behind} {entries} behind"
+    since = @unbroken_since else return text
+    "{text}, caught up and healthy since {since}"
   }
 }
 

@@ -43,8 +43,8 @@ fn expect_at(edit coordinator: Coordinator, now: Time, goal: Goal, step: Step, i
 
 fn d_is_steady_at(time: Time) -> Step { :wait(:not_steady(ids("d"), time)) }
 
-fn d_is_overdue(is_healthy: Bool, entries_behind: Index) -> Step {
-  :wait(:overdue(Map.of_pairs([("d", Standing { is_healthy, entries_behind })])))
+fn d_is_overdue(is_healthy: Bool, entries_behind: Index, unbroken_since: Time? = none) -> Step {
+  :wait(:overdue(Map.of_pairs([("d", Standing { is_healthy, entries_behind, unbroken_since })])))
 }
 
 test "a member that's silent is unhealthy, though its progress is reported" {
@@ -189,7 +189,8 @@ test "a learner that doesn't catch up is overdue, and still gets its vote once i
       == if now < 600_000 { :wait(:catching_up(ids("d"))) } else { d_is_overdue(true, 5000) }
   }
 
-  expect_throughout(edit coordinator, 601_000, 610_000, without_c(), d_is_overdue(true, 0), 5041)
+  caught_up = d_is_overdue(true, 0, unbroken_since: 601_000)
+  expect_throughout(edit coordinator, 601_000, 610_000, without_c(), caught_up, 5041)
   expect_at(edit coordinator, 611_000, without_c(), :propose(c_leaving()), index: 5041)
 }
 
@@ -214,6 +215,7 @@ fn steps_in_batches(batches: Int, max_lag: Size) -> List<Step> {
 test "an overdue learner that looks perfect is said to have only just caught up" {
   steps = steps_in_batches(601, max_lag: 100)
   expect steps[599] == d_is_steady_at(610_001)
+  expect steps[600] == d_is_overdue(true, 0, unbroken_since: 601_001)
   expect "{steps[600]}"
     == "overdue for a vote: d (healthy, 0 entries behind, caught up and healthy since 601001)"
 }
@@ -345,7 +347,7 @@ test "the earliest and latest times and the longest settings don't overflow" {
   var promoting = leading(trio_and_learner(), timing, now: first)
   expect_at(edit promoting, first, without_c(), d_is_steady_at(-2))
   report(edit promoting, last)
-  expect promoting.next_step(without_c()) == d_is_overdue(true, 0)
+  expect promoting.next_step(without_c()) == d_is_overdue(true, 0, unbroken_since: last)
   expect promoting.next_step(as_it_is()) == :done
   expect promoting.next_step(without_c()) == :wait(:not_steady(ids("d"), 2 * i128(last) - 1))
 
