@@ -84,7 +84,15 @@ A member is *caught up* if it has the current configuration's entry and an entry
 | `:not_taken_over(id)` | All that's left is for the goal's leader to take over, and though it looks fit, three handoffs to it have failed. To try again, ask once with a goal that names another leader or none. |
 | `:unexpected_change(index)` | A configuration was committed that this coordinator didn't propose. Make a new coordinator from the log, which knows of no handoff. With timing, one that was under way has been given up by now. **Without timing, end it yourself, and take writes again.** |
 
-Steps, reasons and configurations print as text. A `Configuration` and a `Goal` can be written as JSON or bytes, and are checked when they're read.
+Steps, reasons and configurations print as text. A `Configuration` and a `Goal` can be written as JSON or bytes, and are checked when they're read. Read a goal's JSON like this, which fails on an unknown field:
+
+```stet
+import json
+
+goal = json.decode_strict<Goal>(text)
+```
+
+The ordinary `json.decode` and `json.try_decode` **skip unknown fields**. They would take a configuration's JSON for a goal, and read a goal whose `leader` is misspelled as naming nobody.
 
 ## Choosing the leader
 
@@ -212,6 +220,6 @@ These hold for one coordinator of any group, with timing or without, given what 
 - That a healthy group reaches its goal while the members that it leaves out keep running. tests/elections.tests gives that Raft election timers and the four rules about them, and draws groups and changing goals. Only a handoff changes the leader there, unless a machine that was left out is taken back, which may cost an election. It also checks that a lost leader is replaced, by a learner if need be.
 - That the timing rules together give the answers described here. tests/timing_model.tests compares them with a model that remembers every millisecond.
 - Which reason is given when several are true, apart from `:overdue`, `:resting`, `:unfit_to_lead` and `:not_taken_over`, and that mending the members that the reasons name clears the way.
-- Which error a bad list of names or a bad setting gets, the defaults of `max_lag` and the settings, the text, JSON and bytes forms, and that goals stored by an earlier version still read.
+- Which error a bad list of names or a bad setting gets, the defaults of `max_lag` and the settings, the text, JSON and bytes forms, what `json.decode_strict` accepts and refuses, and that goals stored by an earlier version still read.
 
 That indexes aren't negative, that `term_start` is at least 1, and that `max_lag` is from 0 to 2^56, is checked at run time, by a panic.

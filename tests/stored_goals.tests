@@ -4,12 +4,16 @@ import json
 import membership { Configuration, Goal }
 
 // The README's way to read a goal.
-fn read_goal(text: Str) -> Goal { json.decode<Goal>(text) }
+fn read_goal(text: Str) -> Goal { json.decode_strict<Goal>(text) }
 
 test "a configuration's JSON is refused as a goal" {
   joint = Configuration(["c", "d", "e"], outgoing: ["a", "b", "c"])
   text = json.encode(each(joint, Configuration(["a"], ["b"])))
   expect read_goal(text) fails json.Error { .. }
+}
+
+test "a goal's JSON is refused as a configuration, even by the ordinary reader" {
+  expect json.decode<Configuration>(json.encode(Goal(["a"], ["b"]))) fails json.Error { .. }
 }
 
 test "a misspelled leader is refused" {
