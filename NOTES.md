@@ -1,8 +1,7 @@
 # Notes
 
 ## Open questions about the spec
-- **Is the named leader still preferred after a handoff to it has failed?** Here it isn't, during a change: it's tried first, and then takes its turn with the other fit members. Otherwise one that looks fit and never takes over would hold up the change for good, against rule 7. Once the goal's members are committed, it's the only one that's tried.
-- **Does a leader that has no vote wait for the named leader, if the goal's members are already committed?** Here it doesn't. It would never have said done, so it hands over as it does during a change, and its successor waits for the named leader.
+None.
 
 ## Rules that must always hold
 1. My group never splits in two: any quorum before a step shares a member with any quorum after it.
@@ -30,11 +29,12 @@
 - A learner that the goal leaves out is dropped in the next change.
 - If the goal changes during the joint stage to anything but the old voters, that stage is finished first.
 - Fit members take turns as the successor. Those that haven't been tried come first: the named leader, then one that the goal keeps as a voter, then the one with the longest log, then the first by name. After them comes the one whose last handoff failed longest ago.
+- During a change, the named leader isn't preferred once a handoff to it has failed, and takes its turn with the rest. Once the goal's members are committed, it's the only one that a leader with a vote tries.
 - During a change, the named leader is only a successor if it already has a vote that the next configuration keeps.
 - A handoff lasts until it's reported failed or given up, even if the successor is reported unhealthy, or the goal names another leader or none.
 - A handoff in place of done is counted when it starts. So if the count starts again while one is under way, that one isn't among the next three.
 - A proposal counts as committed when an equal configuration is reported at any entry beyond the commit index that it was made at. Any other report of an entry after the current configuration's stops the coordinator, even if it equals the proposal or the current configuration.
-- A leader that has no vote in its own configuration hands over before anything else.
+- A leader that has no vote in its own configuration hands over before anything else. Even if the goal's members are committed, it doesn't wait for the named leader, and its successor does.
 - The leader always counts as caught up. If it's reported unhealthy, it doesn't count toward a quorum.
 - A member's latest progress report counts, even if it's lower. The commit index never goes back.
 - Names are compared byte for byte. A name that's listed twice, or as both a voter and a learner, is refused.
