@@ -59,7 +59,7 @@ A leader makes one `Coordinator` when it's elected, and drops it when it steps d
 
 A member is *caught up* if it has the current configuration's entry and an entry of this leader's, and is at most `max_lag` entries behind the commit index. Set that to what a follower can take in well within an election timeout.
 
-**If your log commits in batches,** `max_lag` has to be at least the largest batch, times the number of batches that can commit before a healthy learner confirms the first of them. With timing, a learner that confirms a larger batch even 1 ms after the quorum has a break each time, and may never get its vote. You'd see an overdue learner whose `unbroken_since` keeps moving. If a follower couldn't take in that many entries well within an election timeout, make the batches smaller.
+**If your log commits in batches,** set `max_lag` to at least the largest batch, times the number of batches that may commit while a healthy learner has yet to confirm one. With timing, a learner that confirms a batch of more than `max_lag` entries even 1 ms after the quorum has a break each time, and may never get its vote. You'd see an overdue learner whose `unbroken_since` keeps moving. If a follower couldn't take in that many entries well within an election timeout, make the batches smaller.
 
 | Step | What to do |
 |-|-|
@@ -157,7 +157,7 @@ Times and settings are whole milliseconds. Everything happens at the latest time
 - Count votes with `configuration.has_quorum(ids)`, and find what may commit with `configuration.quorum_index(progress)`. Raft's rule still applies, that only an entry of the leader's own term is committed by counting.
 - Let a member answer a request for its vote even if its own configuration doesn't yet make it a voter.
 - Let any member that has a log stand for election, **even a learner**. If the leader is lost during a change, a learner may be the only one that can win. `has_quorum` leaves out its own vote, and its coordinator hands over to a voter.
-- Keep a member that's left out from deposing the leader. It runs until `:done` and hears nothing, so it keeps standing for election. That takes all four of these, and a pre-vote alone isn't enough:
+- Keep a member that's left out from deposing the leader. It runs until `:done` and hears nothing, so it keeps standing for election. Do all four of these:
   1. **Ignore a request for a vote while you have a leader:** don't answer it, and don't take its term. That goes for the leader itself, and for any machine, even a learner, that has heard from a leader within the shortest election timeout. A later term in any other message counts as usual.
   2. **Mark the requests of the one election that `:hand_over` starts,** and handle those as usual, even while you have a leader.
   3. **As a candidate, ask only the voters of your own configuration,** both sets in the joint stage. A machine that's left out would answer with its later term.

@@ -1,5 +1,7 @@
 # Reviews
 
+The ticket "Five faults that stall a change or stop my writes" has since dealt with the bug below, with gaps 1, 2, 8, 11 and 12, and with the changes of leader in gap 10.
+
 ## 2027-01-07, second review, at 85b6fab
 
 **One bug found.**
