@@ -1,25 +1,6 @@
-fn trio() -> Configuration { Configuration(["a", "b", "c"]) }
-fn trio_and_learner() -> Configuration { Configuration(["a", "b", "c"], ["d"]) }
-fn without_c() -> Goal { Goal(["a", "b", "d"]) }
-
-// Reports that these members are healthy and hold everything up to an entry, which has committed.
-fn Coordinator.replicate(edit self, names: Str, index: Index) {
-  for id in names.words() {
-    @report_health(id, true)
-    @report_progress(id, index)
-  }
-
-  @report_commit_index(index)
+import ./tests/helpers {
+  a_leaving, elected, leading, replicate, trio, trio_and_learner, without_a, without_c,
 }
-
-// The leader is a, whose term began at entry 10. These members have that entry.
-fn leading(latest: Configuration, names: Str) -> Coordinator {
-  var coordinator = Coordinator("a", latest, latest_at: 5, term_start: 10)
-  coordinator.replicate(names, 10)
-  coordinator
-}
-
-fn Coordinator.says(edit self, goal: Goal) -> Text { "{@next_step(goal)}" }
 
 test "a dead voter is replaced in three changes" {
   var coordinator = leading(trio(), "b")
@@ -31,29 +12,29 @@ test "a dead voter is replaced in three changes" {
 
   for at, stop in stops {
     expect coordinator.next_step(without_c()) == :propose(stop)
-    coordinator.replicate("b d", 11 + at)
+    replicate(edit coordinator, "b d", 42 + at)
     expect coordinator.next_step(without_c()) == :wait(:uncommitted_change)
-    coordinator.report_committed(stop, 11 + at)
+    coordinator.report_committed(stop, 42 + at)
   }
 
-  expect coordinator.says(without_c()) == "done"
+  expect "{coordinator.next_step(without_c())}" == "done"
 }
 
 test "a new leader commits an entry of its own before it does anything" {
-  var coordinator = Coordinator("a", trio(), latest_at: 5, term_start: 10)
-  coordinator.replicate("b c", 9)
+  var coordinator = elected(trio())
+  replicate(edit coordinator, "b c", 40)
   expect coordinator.next_step(without_c()) == :wait(:new_leader)
   expect coordinator.next_step(Goal(["a", "b", "c"])) == :wait(:new_leader)
-  coordinator.replicate("b c", 10)
-  coordinator.report_commit_index(3)
-  expect coordinator.says(without_c()) == "propose voters a, b, c; learners d"
+  replicate(edit coordinator, "b c", 41)
+  coordinator.report_commit_index(34)
+  expect "{coordinator.next_step(without_c())}" == "propose voters a, b, c; learners d"
 }
 
 test "a coordinator that's made during a term waits for the change that's in the log" {
-  var coordinator = Coordinator("a", trio_and_learner(), latest_at: 12, term_start: 10)
-  coordinator.replicate("b c d", 11)
+  var coordinator = elected(trio_and_learner(), latest_at: 43)
+  replicate(edit coordinator, "b c d", 42)
   expect coordinator.next_step(without_c()) == :wait(:uncommitted_change)
-  coordinator.replicate("b c d", 12)
+  replicate(edit coordinator, "b c d", 43)
   expect coordinator.next_step(without_c()) is :propose(_)
 }
 
@@ -73,57 +54,58 @@ test "a proposal that the log refused is made again" {
 test "an old entry isn't mistaken for the proposal that it equals" {
   var coordinator = leading(trio(), "b c")
   expect coordinator.next_step(without_c()) == :propose(trio_and_learner())
-  coordinator.report_committed(trio_and_learner(), each(1..5))
-  coordinator.report_committed(trio(), 5)
+  coordinator.report_committed(trio_and_learner(), each(36..40))
+  coordinator.report_committed(trio(), 40)
   expect coordinator.next_step(without_c()) == :wait(:uncommitted_change)
 }
 
 test "a change that was undone and is proposed again isn't ended by its first entry" {
   var coordinator = leading(trio(), "b c")
   expect coordinator.next_step(without_c()) == :propose(trio_and_learner())
-  coordinator.report_committed(trio_and_learner(), 11)
-  coordinator.replicate("b c", 11)
+  coordinator.report_committed(trio_and_learner(), 42)
+  replicate(edit coordinator, "b c", 42)
   expect coordinator.next_step(Goal(["a", "b", "c"])) == :propose(trio())
-  coordinator.report_committed(trio(), 20)
-  coordinator.replicate("b c d", 20)
+  coordinator.report_committed(trio(), 51)
+  replicate(edit coordinator, "b c d", 51)
   expect coordinator.next_step(without_c()) == :propose(trio_and_learner())
 
-  coordinator.report_committed(trio_and_learner(), 11)
+  coordinator.report_committed(trio_and_learner(), 42)
   expect coordinator.next_step(without_c()) == :wait(:uncommitted_change)
-  coordinator.report_committed(trio_and_learner(), 21)
-  coordinator.replicate("b c d", 21)
-  expect coordinator.says(without_c()) == "propose voters a, b, c -> a, b, d"
+  coordinator.report_committed(trio_and_learner(), 52)
+  replicate(edit coordinator, "b c d", 52)
+  expect "{coordinator.next_step(without_c())}" == "propose voters a, b, c -> a, b, d"
 }
 
 test "an entry that had committed before a proposal was made isn't mistaken for it" {
-  index = each(7, 10, 11)
-  var coordinator = leading(trio(), "b c d")
-  coordinator.replicate("b c d", 11)
+  index = each(38, 41, 42)
+  var coordinator = leading(trio(), "b c d", latest_at: 36)
+  replicate(edit coordinator, "b c d", 42)
   expect coordinator.next_step(without_c()) == :propose(trio_and_learner())
   coordinator.report_committed(trio_and_learner(), index)
   expect coordinator.next_step(without_c()) == :wait(:unexpected_change(index))
 }
 
 test "a configuration that the coordinator didn't propose stops it for good" {
-  index = each(5, 7, 11)
-  var coordinator = leading(trio(), "b c")
+  index = each(36, 38, 42)
+  var coordinator = leading(trio(), "b c", latest_at: 36)
   if each(false, true) { _ = coordinator.next_step(without_c()) }
   coordinator.report_committed(Configuration(["a", "z"]), index)
   coordinator.report_not_appended()
-  coordinator.report_committed(trio_and_learner(), 12)
+  coordinator.report_committed(trio_and_learner(), 43)
   expect coordinator.next_step(without_c()) == :wait(:unexpected_change(index))
 }
 
 test "a later entry that the coordinator didn't propose stops it, even if it changes nothing" {
   var coordinator = leading(trio(), "b c")
-  coordinator.report_committed(trio(), 11)
-  expect coordinator.next_step(without_c()) == :wait(:unexpected_change(11))
+  coordinator.report_committed(trio(), 42)
+  expect coordinator.next_step(without_c()) == :wait(:unexpected_change(42))
 }
 
 test "the change pauses while a majority is down, and then goes on" {
   var coordinator = leading(trio(), "b")
   coordinator.report_health("b", false)
-  expect coordinator.says(without_c()) == "no healthy majority of a, b, c (not healthy: b, c)"
+  expect "{coordinator.next_step(without_c())}"
+    == "no healthy majority of a, b, c (not healthy: b, c)"
   coordinator.report_health("b", true)
   expect coordinator.next_step(without_c()) is :propose(_)
 }
@@ -132,11 +114,11 @@ test "a group that's at its goal is only done while its leader has a quorum" {
   goal = Goal(["a", "b", "c"])
   var coordinator = leading(trio(), "b")
   coordinator.report_health("b", false)
-  expect coordinator.says(goal) == "no healthy majority of a, b, c (not healthy: b, c)"
+  expect "{coordinator.next_step(goal)}" == "no healthy majority of a, b, c (not healthy: b, c)"
   coordinator.report_health("c", true)
-  expect coordinator.says(goal) == "waiting for c to catch up"
-  coordinator.report_progress("c", 10)
-  expect coordinator.says(goal) == "done"
+  expect "{coordinator.next_step(goal)}" == "waiting for c to catch up"
+  coordinator.report_progress("c", 41)
+  expect "{coordinator.next_step(goal)}" == "done"
 }
 
 test "a read replica that's down or behind holds up no step" {
@@ -151,8 +133,8 @@ test "a read replica that's down or behind holds up no step" {
 
   for at, stop in stops {
     expect coordinator.next_step(goal) == :propose(stop)
-    coordinator.replicate("b d", 11 + at)
-    coordinator.report_committed(stop, 11 + at)
+    replicate(edit coordinator, "b d", 42 + at)
+    coordinator.report_committed(stop, 42 + at)
   }
 
   expect coordinator.next_step(goal) == :done
@@ -166,54 +148,52 @@ test "a leader that's reported unhealthy doesn't count toward a quorum" {
 
 test "a group isn't shrunk to voters that are down" {
   var coordinator = leading(trio(), "b")
-  expect coordinator.says(Goal(["a", "c"])) == "no healthy majority of a, c (not healthy: c)"
+  expect "{coordinator.next_step(Goal(["a", "c"]))}"
+    == "no healthy majority of a, c (not healthy: c)"
 }
 
 test "a learner may be max_lag entries behind, and no more" {
   var coordinator = leading(trio_and_learner(), "b d")
-  coordinator.replicate("b", 1000)
+  replicate(edit coordinator, "b", 1000)
   coordinator.report_progress("d", 899)
-  expect coordinator.says(without_c()) == "waiting for d to catch up"
+  expect "{coordinator.next_step(without_c())}" == "waiting for d to catch up"
   coordinator.report_progress("d", 900)
-  expect coordinator.says(without_c()) == "propose voters a, b, c -> a, b, d"
+  expect "{coordinator.next_step(without_c())}" == "propose voters a, b, c -> a, b, d"
 }
 
 test "a learner that has lost its disk isn't caught up, however short the log is" {
   var coordinator = leading(trio_and_learner(), "b d")
-  coordinator.report_progress("d", each(0, 9))
-  expect coordinator.says(without_c()) == "waiting for d to catch up"
+  coordinator.report_progress("d", each(0, 40))
+  expect "{coordinator.next_step(without_c())}" == "waiting for d to catch up"
 }
 
 test "progress from before a member joined doesn't count" {
   var coordinator = leading(trio(), "b d")
   expect coordinator.next_step(without_c()) == :propose(trio_and_learner())
-  coordinator.report_committed(trio_and_learner(), 11)
-  coordinator.report_progress("b", 11)
-  expect coordinator.says(without_c()) == "waiting for d to catch up"
+  coordinator.report_committed(trio_and_learner(), 42)
+  coordinator.report_progress("b", 42)
+  expect "{coordinator.next_step(without_c())}" == "waiting for d to catch up"
 }
 
 test "the largest index and lag don't overflow" {
   last = Int.max_value()
   var coordinator = Coordinator("a", trio_and_learner(), last, last, max_lag: each(0, 1 << 56))
-  coordinator.replicate("b d", last)
+  replicate(edit coordinator, "b d", last)
   expect coordinator.next_step(without_c()) is :propose(_)
 }
-
-fn a_leaving() -> Configuration { Configuration(["b", "c", "d"], outgoing: ["a", "b", "c"]) }
-fn without_a() -> Goal { Goal(["b", "c", "d"]) }
 
 test "a departing leader enters the joint stage, and hands over before it ends" {
   var coordinator = leading(trio_and_learner(), "b c d")
   expect coordinator.next_step(without_a()) == :propose(a_leaving())
-  coordinator.replicate("c d", 11)
-  coordinator.report_committed(a_leaving(), 11)
-  coordinator.report_progress("d", 12)
-  expect coordinator.says(without_a()) == "hand over to d"
-  expect coordinator.says(without_a()) == "waiting for d to take over"
+  replicate(edit coordinator, "c d", 42)
+  coordinator.report_committed(a_leaving(), 42)
+  coordinator.report_progress("d", 43)
+  expect "{coordinator.next_step(without_a())}" == "hand over to d"
+  expect "{coordinator.next_step(without_a())}" == "waiting for d to take over"
 
-  var successor = Coordinator("d", a_leaving(), latest_at: 11, term_start: 13)
-  successor.replicate("b c", 13)
-  expect successor.says(without_a()) == "propose voters b, c, d"
+  var successor = Coordinator("d", a_leaving(), latest_at: 42, term_start: 44)
+  replicate(edit successor, "b c", 44)
+  expect "{successor.next_step(without_a())}" == "propose voters b, c, d"
 }
 
 test "failed handoffs go around the members that are fit to lead" {
@@ -244,14 +224,14 @@ test "a failed successor isn't tried again for the log that its handoff sent it"
   var coordinator = leading(a_leaving(), "b d")
   for at, id in ["b", "d", "b"] {
     expect coordinator.next_step(without_a()) == :hand_over(id)
-    coordinator.report_progress(id, 11 + at)
+    coordinator.report_progress(id, 42 + at)
     coordinator.report_handoff_failed()
   }
 }
 
-// How b, c and d are doing before a handoff, and which of them the goal keeps. An entry from 10 on
+// How b, c and d are doing before a handoff, and which of them the goal keeps. An entry from 41 on
 // is caught up.
-type Held = Int where 9 <= it <= 12
+type Held = Int where 40 <= it <= 43
 data Condition { is_healthy: Bool, held: Held, is_in_goal: Bool }
 
 test "nobody is tried again until every other fit member has had a turn" (
@@ -264,7 +244,7 @@ test "nobody is tried again until every other fit member has had a turn" (
       condition = conditions[at]
       coordinator.report_health(id, condition.is_healthy)
       coordinator.report_progress(id, condition.held)
-      if condition.is_healthy and condition.held >= 10 { fit.push(id) }
+      if condition.is_healthy and condition.held >= 41 { fit.push(id) }
       if condition.is_in_goal { wanted.push(id) }
     }
 
@@ -282,23 +262,24 @@ test "nobody is tried again until every other fit member has had a turn" (
 
 test "the leader doesn't hand over to a member that's behind" {
   var coordinator = leading(a_leaving(), "b c d")
-  coordinator.report_progress("b", 9)
+  coordinator.report_progress("b", 40)
   expect coordinator.next_step(without_a()) == :hand_over("c")
 }
 
 test "the leader doesn't hand over unless its successor could be elected" {
   var coordinator = leading(a_leaving(), "b")
-  expect coordinator.says(without_a()) == "no healthy majority of b, c, d (not healthy: c, d)"
+  expect "{coordinator.next_step(without_a())}"
+    == "no healthy majority of b, c, d (not healthy: c, d)"
 }
 
 test "a step waits for a quorum that's caught up, and not just healthy" {
   var proposing = leading(trio(), "b")
-  proposing.report_progress("b", 9)
-  expect proposing.says(without_c()) == "waiting for b to catch up"
+  proposing.report_progress("b", 40)
+  expect "{proposing.next_step(without_c())}" == "waiting for b to catch up"
 
   var handing = leading(a_leaving(), "b d")
-  handing.report_progress("d", 9)
-  expect handing.says(without_a()) == "waiting for d to catch up"
+  handing.report_progress("d", 40)
+  expect "{handing.next_step(without_a())}" == "waiting for d to catch up"
 }
 
 test "a successor that the latest goal keeps is preferred" {
@@ -308,7 +289,7 @@ test "a successor that the latest goal keeps is preferred" {
 
 test "a successor's failures count before the goal, and the goal before its log" {
   var coordinator = leading(a_leaving(), "d c b")
-  coordinator.report_progress("c", 12)
+  coordinator.report_progress("c", 43)
   for id in ["d", "c", "b", "d"] {
     expect coordinator.next_step(Goal(["d", "e"])) == :hand_over(id)
     coordinator.report_handoff_failed()
@@ -326,8 +307,8 @@ test "a leader that has already lost its vote hands over before anything else" {
 }
 
 test "a configuration that the coordinator didn't propose stops it during a handoff" {
-  index = each(5, 7, 11)
-  var coordinator = leading(a_leaving(), "b c d")
+  index = each(36, 38, 42)
+  var coordinator = leading(a_leaving(), "b c d", latest_at: 36)
   expect coordinator.next_step(without_a()) == :hand_over("b")
   coordinator.report_committed(trio(), index)
   coordinator.report_handoff_failed()
@@ -339,8 +320,8 @@ test "a handoff is under way until it's reported failed, even if the successor g
   expect coordinator.next_step(without_a()) == :hand_over("b")
   coordinator.report_health("b", false)
   coordinator.report_progress("b", 0)
-  coordinator.report_committed(a_leaving(), 5)
-  coordinator.replicate("c d", 11)
+  coordinator.report_committed(a_leaving(), 40)
+  replicate(edit coordinator, "c d", 42)
   expect coordinator.next_step(without_a()) == :wait(:handing_over("b"))
   coordinator.report_handoff_failed()
   expect coordinator.next_step(without_a()) == :hand_over("c")
@@ -363,10 +344,10 @@ test "a group far larger than any real one is replaced whole" {
   after = List.filled_by(20_000, n => "new{n}")
   var coordinator = Coordinator("old0", Configuration(before, after), latest_at: 1, term_start: 2)
   everyone = (before + after).join(" ")
-  coordinator.replicate(everyone, 2)
+  replicate(edit coordinator, everyone, 2)
   joint = Configuration(after, outgoing: before)
   expect coordinator.next_step(Goal(after)) == :propose(joint)
-  coordinator.replicate(everyone, 3)
+  replicate(edit coordinator, everyone, 3)
   coordinator.report_committed(joint, 3)
   expect coordinator.next_step(Goal(after)) == :hand_over("new0")
 }

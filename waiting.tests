@@ -1,4 +1,4 @@
-fn ids(names: Str) -> Set<Id> { Set.of(names.words().map(name => copy name)) }
+import ./tests/helpers { ids }
 
 // What holds up replacing a and b with d and e.
 fn entering(healthy: Str, ready: Str) -> Reason? {

@@ -1,38 +1,17 @@
 // A goal that names its leader, as the user sees it.
 
-import membership { Configuration, Coordinator, Goal, Id, Index, Step, Time, Timing }
-
-fn trio() -> Configuration { Configuration(["a", "b", "c"]) }
-fn led_by(leader: Id?) -> Goal { Goal(["a", "b", "c"], leader: leader) }
-fn a_leaving() -> Configuration { Configuration(["b", "c", "d"], outgoing: ["a", "b", "c"]) }
-fn without_a(leader: Id?) -> Goal { Goal(["b", "c", "d"], leader: leader) }
-
-// Reports that these members are healthy and hold everything up to an entry, which has committed.
-fn replicate(edit coordinator: Coordinator, names: Str, index: Index) {
-  for id in names.words() {
-    coordinator.report_health(id, true)
-    coordinator.report_progress(id, index)
-  }
-
-  coordinator.report_commit_index(index)
-}
-
-// The leader is a, whose term began with entry 41. Everyone else is healthy and holds that entry.
-fn leading(latest: Configuration) -> Coordinator {
-  var coordinator = Coordinator("a", latest, latest_at: 40, term_start: 41)
-  replicate(edit coordinator, latest.members().keys().join(" "), 41)
-  coordinator
-}
+import membership { Configuration, Coordinator, Goal, Id, Timing }
+import ./helpers { a_leaving, leading, led_by, replicate, step_at, trio, without_a }
 
 test "a departing leader prefers the named member to one with a longer log" {
   (goal, successor) = each((without_a("d"), "d"), (without_a(none), "b"))
-  var coordinator = leading(a_leaving())
+  var coordinator = leading(a_leaving(), "b c d")
   coordinator.report_progress("b", 45)
   expect coordinator.next_step(goal) == :hand_over(successor)
 }
 
 test "a departing leader doesn't wait for a named member that's unhealthy or behind" {
-  var coordinator = leading(a_leaving())
+  var coordinator = leading(a_leaving(), "b c d")
   coordinator.report_progress("c", 45)
   if each(false, true) {
     coordinator.report_health("d", false)
@@ -44,7 +23,7 @@ test "a departing leader doesn't wait for a named member that's unhealthy or beh
 }
 
 test "a named member that never takes over doesn't hold up a change" {
-  var coordinator = leading(a_leaving())
+  var coordinator = leading(a_leaving(), "b c d")
   for id in ["d", "b", "c", "d", "b", "c", "d", "b", "c", "d"] {
     expect coordinator.next_step(without_a("d")) == :hand_over(id)
     coordinator.report_handoff_failed()
@@ -53,17 +32,18 @@ test "a named member that never takes over doesn't hold up a change" {
 
 test "the named member isn't a successor unless the next configuration keeps its vote" {
   // z has a vote that it loses as the joint stage ends, and e has yet to get one.
-  var coordinator = leading(Configuration(["b", "c", "d"], ["e"], outgoing: ["a", "b", "z"]))
+  var coordinator =
+    leading(Configuration(["b", "c", "d"], ["e"], outgoing: ["a", "b", "z"]), "b c d e z")
   expect coordinator.next_step(Goal(["c", "e", "z"], leader: each("e", "z"))) == :hand_over("c")
 }
 
 test "a leader that's named still hands over if the joint stage takes its vote" {
-  var coordinator = leading(a_leaving())
+  var coordinator = leading(a_leaving(), "b c d")
   expect coordinator.next_step(Goal(["a", "c"], leader: "a")) == :hand_over("c")
 }
 
 test "leadership moves to the named member, and only its coordinator is done" {
-  var coordinator = leading(trio())
+  var coordinator = leading(trio(), "b c")
   expect coordinator.next_step(led_by("c")) == :hand_over("c")
   expect coordinator.next_step(led_by("c")) == :wait(:handing_over("c"))
 
@@ -74,12 +54,12 @@ test "leadership moves to the named member, and only its coordinator is done" {
 }
 
 test "a leader is done at once if the goal names it, or nobody" {
-  var coordinator = leading(trio())
+  var coordinator = leading(trio(), "b c")
   expect coordinator.next_step(each(led_by("a"), led_by(none))) == :done
 }
 
 test "a named member that's unhealthy is waited for, until the name is dropped or changed" {
-  var coordinator = leading(trio())
+  var coordinator = leading(trio(), "b c")
   coordinator.report_health("c", false)
   coordinator.report_progress("c", each(41, 0))
   expect coordinator.next_step(led_by("c")) == :wait(:unfit_to_lead("c", :unhealthy))
@@ -88,7 +68,7 @@ test "a named member that's unhealthy is waited for, until the name is dropped o
 }
 
 test "a named member that's behind is waited for" {
-  var coordinator = leading(trio())
+  var coordinator = leading(trio(), "b c")
   replicate(edit coordinator, "b", 500)
   coordinator.report_progress("c", 399)
   expect coordinator.next_step(led_by("c")) == :wait(:unfit_to_lead("c", :behind))
@@ -113,7 +93,7 @@ test "the other reasons for not being done come before the named member's" {
 
 test "a change goes on without the named member, which takes over once it's back" {
   goal = without_a("d")
-  var coordinator = leading(a_leaving())
+  var coordinator = leading(a_leaving(), "b c d")
   coordinator.report_progress("b", 45)
   coordinator.report_health("d", false)
   expect coordinator.next_step(goal) == :hand_over("b")
@@ -130,7 +110,7 @@ test "a change goes on without the named member, which takes over once it's back
 
 test "a leader that keeps its vote finishes the change before it hands over" {
   goal = Goal(["a", "b", "d"], leader: "b")
-  var coordinator = leading(Configuration(["a", "b", "c"], ["d"]))
+  var coordinator = leading(Configuration(["a", "b", "c"], ["d"]), "b c d")
   stops = [
     Configuration(["a", "b", "d"], outgoing: ["a", "b", "c"]),
     Configuration(["a", "b", "d"]),
@@ -153,7 +133,7 @@ fn fail_handoffs(edit coordinator: Coordinator, named: Id, times: Int) {
 }
 
 test "at the goal no other member will do, and the named one gets three handoffs" {
-  var coordinator = leading(trio())
+  var coordinator = leading(trio(), "b c")
   for _ in 0..2 {
     fail_handoffs(edit coordinator, "c", 3)
     for _ in 0..1000 {
@@ -172,7 +152,7 @@ test "at the goal no other member will do, and the named one gets three handoffs
 }
 
 test "the count starts again at any asking that doesn't name the member, whatever its answer" {
-  var coordinator = leading(trio())
+  var coordinator = leading(trio(), "b c")
   fail_handoffs(edit coordinator, "c", 2)
   expect coordinator.next_step(led_by("c")) == :hand_over("c")
   goal = each(led_by("a"), led_by("b"), led_by(none))
@@ -185,7 +165,7 @@ test "the count starts again at any asking that doesn't name the member, whateve
 test "the count lasts through a change of members that keeps the name" {
   goal = Goal(["a", "b", "c"], ["r"], leader: "c")
   with_replica = Configuration(["a", "b", "c"], ["r"])
-  var coordinator = leading(trio())
+  var coordinator = leading(trio(), "b c")
   fail_handoffs(edit coordinator, "c", 3)
   expect coordinator.next_step(goal) == :propose(with_replica)
   coordinator.report_committed(with_replica, 42)
@@ -196,7 +176,7 @@ test "the count lasts through a change of members that keeps the name" {
 test "a departing leader's handoffs don't count, and aren't limited by those that do" {
   leaving = Configuration(["c"], outgoing: ["a", "b", "c"])
   earlier = each(0..=3)
-  var coordinator = leading(trio())
+  var coordinator = leading(trio(), "b c")
   fail_handoffs(edit coordinator, "c", earlier)
   expect coordinator.next_step(Goal(["c"], leader: "c")) == :propose(leaving)
   coordinator.report_committed(leaving, 42)
@@ -214,7 +194,7 @@ test "a departing leader's handoffs don't count, and aren't limited by those tha
 }
 
 test "a leader that has no vote has no limit, even at the goal" {
-  var coordinator = leading(Configuration(["c"], ["a"]))
+  var coordinator = leading(Configuration(["c"], ["a"]), "c")
   for _ in 0..10 {
     expect coordinator.next_step(Goal(["c"], ["a"], leader: "c")) == :hand_over("c")
     coordinator.report_handoff_failed()
@@ -222,7 +202,7 @@ test "a leader that has no vote has no limit, even at the goal" {
 }
 
 test "a handoff that's under way isn't ended by changing or dropping the name" {
-  var coordinator = leading(trio())
+  var coordinator = leading(trio(), "b c")
   expect coordinator.next_step(led_by("c")) == :hand_over("c")
   goal = each(led_by("a"), led_by("b"), led_by(none))
   expect coordinator.next_step(goal) == :wait(:handing_over("c"))
@@ -231,27 +211,13 @@ test "a handoff that's under way isn't ended by changing or dropping the name" {
 test "a leader that has no vote doesn't wait for the named member, even at the goal" {
   goal = Goal(["b", "c", "d"], ["a"], leader: "d")
   (is_healthy, successor) = each((true, "d"), (false, "b"))
-  var coordinator = leading(Configuration(["b", "c", "d"], ["a"]))
+  var coordinator = leading(Configuration(["b", "c", "d"], ["a"]), "b c d")
   coordinator.report_health("d", is_healthy)
   expect coordinator.next_step(goal) == :hand_over(successor)
 }
 
-// As `leading(trio())`, with the default timing from time 0.
-fn leading_with_timing() -> Coordinator {
-  var coordinator = Coordinator.with_timing("a", trio(), 40, term_start: 41, now: 0, Timing())
-  replicate(edit coordinator, "b c", 41)
-  coordinator
-}
-
-// Reports the time and that b and c are ready, and then asks.
-fn step_at(edit coordinator: Coordinator, now: Time, goal: Goal) -> Step {
-  coordinator.report_time(now)
-  replicate(edit coordinator, "b c", 41)
-  coordinator.next_step(goal)
-}
-
 test "with timing, a handoff to the named member has a limit and a rest, and silence counts" {
-  var coordinator = leading_with_timing()
+  var coordinator = leading(trio(), "b c", Timing())
   expect coordinator.next_step(led_by("c")) == :hand_over("c")
   coordinator.report_time(1000)
   expect coordinator.next_step(led_by("c")) == :give_up("c")
@@ -269,7 +235,7 @@ test "with timing, a handoff to the named member has a limit and a rest, and sil
 }
 
 test "with timing, the third failure ends the handoffs, and its rest still holds for another" {
-  var coordinator = leading_with_timing()
+  var coordinator = leading(trio(), "b c", Timing())
   for (start, next) in [(0, 6000), (6000, 17_000), (17_000, 19_000)] {
     expect step_at(edit coordinator, start, led_by("c")) == :hand_over("c")
     expect step_at(edit coordinator, start + 1000, led_by("c")) == :give_up("c")
@@ -292,7 +258,7 @@ test "with timing, the third failure ends the handoffs, and its rest still holds
 }
 
 test "with timing, a stop during a handoff gives it up at once, and only once" {
-  var coordinator = leading_with_timing()
+  var coordinator = leading(trio(), "b c", Timing())
   expect step_at(edit coordinator, 0, led_by("c")) == :hand_over("c")
   coordinator.report_committed(Configuration(["a", "b"]), 42)
   expect step_at(edit coordinator, 1, led_by("c")) == :give_up("c")
@@ -302,11 +268,11 @@ test "with timing, a stop during a handoff gives it up at once, and only once" {
 }
 
 test "a stop gives up no handoff that's reported failed, and none without timing" {
-  has_timing = each(true, false)
-  var coordinator = if has_timing { leading_with_timing() } else { leading(trio()) }
+  timing = each(some(Timing()), none)
+  var coordinator = leading(trio(), "b c", timing)
   expect step_at(edit coordinator, 0, led_by("c")) == :hand_over("c")
   coordinator.report_committed(Configuration(["a", "b"]), 42)
-  if has_timing { coordinator.report_handoff_failed() }
+  if timing is not none { coordinator.report_handoff_failed() }
   for now in [1, 1, 60_000] {
     expect step_at(edit coordinator, now, led_by("c")) == :wait(:unexpected_change(42))
   }
@@ -315,9 +281,9 @@ test "a stop gives up no handoff that's reported failed, and none without timing
 test "in a group far larger than any real one, the last voter can be named" {
   voters = List.filled_by(40_000, n => "v{n}")
   goal = Goal(voters, leader: "v39999")
-  var departing = leading(Configuration(voters, outgoing: ["a"]))
+  var departing = leading(Configuration(voters, outgoing: ["a"]), voters.join(" "))
   expect departing.next_step(goal) == :hand_over("v39999")
 
-  var staying = leading(Configuration(["a"] + voters))
+  var staying = leading(Configuration(["a"] + voters), voters.join(" "))
   expect staying.next_step(Goal(["a"] + voters, leader: "v39999")) == :hand_over("v39999")
 }
