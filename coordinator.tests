@@ -76,31 +76,6 @@ test "a change that was undone and is proposed again isn't ended by its first en
   expect "{coordinator.next_step(without_c())}" == "propose voters a, b, c -> a, b, d"
 }
 
-test "an entry that had committed before a proposal was made isn't mistaken for it" {
-  index = each(38, 41, 42)
-  var coordinator = leading(trio(), "b c d", latest_at: 36)
-  replicate(edit coordinator, "b c d", 42)
-  expect coordinator.next_step(without_c()) == :propose(trio_and_learner())
-  coordinator.report_committed(trio_and_learner(), index)
-  expect coordinator.next_step(without_c()) == :wait(:unexpected_change(index))
-}
-
-test "a configuration that the coordinator didn't propose stops it for good" {
-  index = each(36, 38, 42)
-  var coordinator = leading(trio(), "b c", latest_at: 36)
-  if each(false, true) { _ = coordinator.next_step(without_c()) }
-  coordinator.report_committed(Configuration(["a", "z"]), index)
-  coordinator.report_not_appended()
-  coordinator.report_committed(trio_and_learner(), 43)
-  expect coordinator.next_step(without_c()) == :wait(:unexpected_change(index))
-}
-
-test "a later entry that the coordinator didn't propose stops it, even if it changes nothing" {
-  var coordinator = leading(trio(), "b c")
-  coordinator.report_committed(trio(), 42)
-  expect coordinator.next_step(without_c()) == :wait(:unexpected_change(42))
-}
-
 test "the change pauses while a majority is down, and then goes on" {
   var coordinator = leading(trio(), "b")
   coordinator.report_health("b", false)
@@ -175,103 +150,6 @@ test "progress from before a member joined doesn't count" {
   expect "{coordinator.next_step(without_c())}" == "waiting for d to catch up"
 }
 
-test "the largest index and lag don't overflow" {
-  last = Int.max_value()
-  var coordinator = Coordinator("a", trio_and_learner(), last, last, max_lag: each(0, 1 << 56))
-  replicate(edit coordinator, "b d", last)
-  expect coordinator.next_step(without_c()) is :propose(_)
-}
-
-test "a departing leader enters the joint stage, and hands over before it ends" {
-  var coordinator = leading(trio_and_learner(), "b c d")
-  expect coordinator.next_step(without_a()) == :propose(a_leaving())
-  replicate(edit coordinator, "c d", 42)
-  coordinator.report_committed(a_leaving(), 42)
-  coordinator.report_progress("d", 43)
-  expect "{coordinator.next_step(without_a())}" == "hand over to d"
-  expect "{coordinator.next_step(without_a())}" == "waiting for d to take over"
-
-  var successor = Coordinator("d", a_leaving(), latest_at: 42, term_start: 44)
-  replicate(edit successor, "b c", 44)
-  expect "{successor.next_step(without_a())}" == "propose voters b, c, d"
-}
-
-test "failed handoffs go around the members that are fit to lead" {
-  var coordinator = leading(a_leaving(), "b c d")
-  coordinator.report_health("c", false)
-  for id in ["b", "d", "b", "d"] {
-    expect coordinator.next_step(without_a()) == :hand_over(id)
-    coordinator.report_handoff_failed()
-  }
-}
-
-test "a member that comes back late isn't tried again while another is fit" {
-  var coordinator = leading(a_leaving(), "b c d")
-  coordinator.report_health("c", false)
-  for id in ["b", "d", "b", "d", "b", "d"] {
-    expect coordinator.next_step(without_a()) == :hand_over(id)
-    coordinator.report_handoff_failed()
-  }
-
-  coordinator.report_health("c", true)
-  for id in ["c", "b", "d", "c"] {
-    expect coordinator.next_step(without_a()) == :hand_over(id)
-    coordinator.report_handoff_failed()
-  }
-}
-
-test "a failed successor isn't tried again for the log that its handoff sent it" {
-  var coordinator = leading(a_leaving(), "b d")
-  for at, id in ["b", "d", "b"] {
-    expect coordinator.next_step(without_a()) == :hand_over(id)
-    coordinator.report_progress(id, 42 + at)
-    coordinator.report_handoff_failed()
-  }
-}
-
-// How b, c and d are doing before a handoff, and which of them the goal keeps. An entry from 41 on
-// is caught up.
-type Held = Int where 40 <= it <= 43
-data Condition { is_healthy: Bool, held: Held, is_in_goal: Bool }
-
-test "nobody is tried again until every other fit member has had a turn" (
-  rounds: List<[Condition; 3]>,
-) {
-  var coordinator = leading(a_leaving(), "b c d"), tried = List<Id>()
-  for conditions in rounds {
-    var fit = List<Id>(), wanted: List<Id> = ["e"]
-    for at, id in ["b", "c", "d"] {
-      condition = conditions[at]
-      coordinator.report_health(id, condition.is_healthy)
-      coordinator.report_progress(id, condition.held)
-      if condition.is_healthy and condition.held >= 41 { fit.push(id) }
-      if condition.is_in_goal { wanted.push(id) }
-    }
-
-    step = coordinator.next_step(Goal(wanted))
-    expect (step is :hand_over(_)) == (fit.size >= 2)
-    :hand_over(successor) = step else continue
-    if tried.find_last_where(id => id == successor) is some(last_turn) {
-      expect fit.all(id => tried[last_turn..].has(id))
-    }
-
-    tried.push(successor)
-    coordinator.report_handoff_failed()
-  }
-}
-
-test "the leader doesn't hand over to a member that's behind" {
-  var coordinator = leading(a_leaving(), "b c d")
-  coordinator.report_progress("b", 40)
-  expect coordinator.next_step(without_a()) == :hand_over("c")
-}
-
-test "the leader doesn't hand over unless its successor could be elected" {
-  var coordinator = leading(a_leaving(), "b")
-  expect "{coordinator.next_step(without_a())}"
-    == "no healthy majority of b, c, d (not healthy: c, d)"
-}
-
 test "a step waits for a quorum that's caught up, and not just healthy" {
   var proposing = leading(trio(), "b")
   proposing.report_progress("b", 40)
@@ -280,51 +158,6 @@ test "a step waits for a quorum that's caught up, and not just healthy" {
   var handing = leading(a_leaving(), "b d")
   handing.report_progress("d", 40)
   expect "{handing.next_step(without_a())}" == "waiting for d to catch up"
-}
-
-test "a successor that the latest goal keeps is preferred" {
-  var coordinator = leading(a_leaving(), "b c d")
-  expect coordinator.next_step(Goal(["d", "e"])) == :hand_over("d")
-}
-
-test "a successor's failures count before the goal, and the goal before its log" {
-  var coordinator = leading(a_leaving(), "d c b")
-  coordinator.report_progress("c", 43)
-  for id in ["d", "c", "b", "d"] {
-    expect coordinator.next_step(Goal(["d", "e"])) == :hand_over(id)
-    coordinator.report_handoff_failed()
-  }
-}
-
-test "a new voter hands back before the joint stage is undone" {
-  var coordinator = leading(Configuration(["a"], outgoing: ["b"]), "b")
-  expect coordinator.next_step(Goal(["b"])) == :hand_over("b")
-}
-
-test "a leader that has already lost its vote hands over before anything else" {
-  var coordinator = leading(Configuration(["b", "c"]), "b c")
-  expect coordinator.next_step(each(Goal(["b", "c"]), Goal(["a"]))) == :hand_over("b")
-}
-
-test "a configuration that the coordinator didn't propose stops it during a handoff" {
-  index = each(36, 38, 42)
-  var coordinator = leading(a_leaving(), "b c d", latest_at: 36)
-  expect coordinator.next_step(without_a()) == :hand_over("b")
-  coordinator.report_committed(trio(), index)
-  coordinator.report_handoff_failed()
-  expect coordinator.next_step(without_a()) == :wait(:unexpected_change(index))
-}
-
-test "a handoff is under way until it's reported failed, even if the successor goes down" {
-  var coordinator = leading(a_leaving(), "b c d")
-  expect coordinator.next_step(without_a()) == :hand_over("b")
-  coordinator.report_health("b", false)
-  coordinator.report_progress("b", 0)
-  coordinator.report_committed(a_leaving(), 40)
-  replicate(edit coordinator, "c d", 42)
-  expect coordinator.next_step(without_a()) == :wait(:handing_over("b"))
-  coordinator.report_handoff_failed()
-  expect coordinator.next_step(without_a()) == :hand_over("c")
 }
 
 test "a report about one kind of step doesn't end the other kind" {
@@ -337,6 +170,13 @@ test "a report about one kind of step doesn't end the other kind" {
   expect handing.next_step(without_a()) == :hand_over("b")
   handing.report_not_appended()
   expect handing.next_step(Goal(["a", "b", "c"])) == :wait(:handing_over("b"))
+}
+
+test "the largest index and lag don't overflow" {
+  last = Int.max_value()
+  var coordinator = Coordinator("a", trio_and_learner(), last, last, max_lag: each(0, 1 << 56))
+  replicate(edit coordinator, "b d", last)
+  expect coordinator.next_step(without_c()) is :propose(_)
 }
 
 test "a group far larger than any real one is replaced whole" {

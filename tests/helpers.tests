@@ -8,8 +8,10 @@ pub fn trio() -> Configuration { Configuration(["a", "b", "c"]) }
 pub fn trio_and_learner() -> Configuration { Configuration(["a", "b", "c"], ["d"]) }
 pub fn a_leaving() -> Configuration { Configuration(["b", "c", "d"], outgoing: ["a", "b", "c"]) }
 pub fn c_leaving() -> Configuration { Configuration(["a", "b", "d"], outgoing: ["a", "b", "c"]) }
+pub fn only_b_stays() -> Configuration { Configuration(["b"], outgoing: ["a", "b", "c"]) }
 
 pub fn led_by(leader: Id?) -> Goal { Goal(["a", "b", "c"], leader: leader) }
+pub fn with_learner() -> Goal { Goal(["a", "b", "c"], ["d"]) }
 pub fn without_a(leader: Id? = none) -> Goal { Goal(["b", "c", "d"], leader: leader) }
 pub fn without_c() -> Goal { Goal(["a", "b", "d"]) }
 

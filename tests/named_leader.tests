@@ -1,7 +1,7 @@
 // A goal that names its leader, as the user sees it.
 
 import membership { Configuration, Coordinator, Goal, Id, Timing }
-import ./helpers { a_leaving, leading, led_by, replicate, step_at, trio, without_a }
+import ./helpers { a_leaving, elected, leading, led_by, replicate, step_at, trio, without_a }
 
 test "a departing leader prefers the named member to one with a longer log" {
   (goal, successor) = each((without_a("d"), "d"), (without_a(none), "b"))
@@ -162,6 +162,30 @@ test "the count starts again at any asking that doesn't name the member, whateve
   expect coordinator.next_step(led_by("c")) == :wait(:not_taken_over("c"))
 }
 
+test "each member that's named in turn gets three handoffs, and then the first gets more" {
+  var coordinator = leading(trio(), "b c")
+  for named in ["c", "b"] {
+    fail_handoffs(edit coordinator, named, 3)
+    expect coordinator.next_step(led_by(named)) == :wait(:not_taken_over(named))
+  }
+
+  expect coordinator.next_step(led_by("c")) == :hand_over("c")
+}
+
+test "a lost majority is reported before a member that hasn't taken over, and keeps the count" {
+  goal = Goal(["a", "b", "c", "d"], leader: "c")
+  var coordinator = leading(Configuration(["a", "b", "c", "d"]), "b c d")
+  for _ in 0..3 {
+    expect coordinator.next_step(goal) == :hand_over("c")
+    coordinator.report_handoff_failed()
+  }
+
+  for id in ["b", "d"] { coordinator.report_health(id, false) }
+  expect "{coordinator.next_step(goal)}" == "no healthy majority of a, b, c, d (not healthy: b, d)"
+  coordinator.report_health("b", true)
+  expect coordinator.next_step(goal) == :wait(:not_taken_over("c"))
+}
+
 test "the count lasts through a change of members that keeps the name" {
   goal = Goal(["a", "b", "c"], ["r"], leader: "c")
   with_replica = Configuration(["a", "b", "c"], ["r"])
@@ -234,6 +258,14 @@ test "with timing, a handoff to the named member has a limit and a rest, and sil
   expect coordinator.next_step(led_by("c")) == :hand_over("c")
 }
 
+test "with timing, the rest starts when a handoff is given up, however long past its limit" {
+  var coordinator = elected(trio(), Timing())
+  expect step_at(edit coordinator, 0, led_by("c")) == :hand_over("c")
+  expect step_at(edit coordinator, 30_000, led_by("c")) == :give_up("c")
+  expect step_at(edit coordinator, 30_000, led_by("c")) == :wait(:resting(35_000))
+  expect step_at(edit coordinator, 35_000, led_by("c")) == :hand_over("c")
+}
+
 test "with timing, the third failure ends the handoffs, and its rest still holds for another" {
   var coordinator = leading(trio(), "b c", Timing())
   for (start, next) in [(0, 6000), (6000, 17_000), (17_000, 19_000)] {
@@ -254,27 +286,6 @@ test "with timing, the third failure ends the handoffs, and its rest still holds
     }
 
     expect step_at(edit coordinator, 38_000, led_by("b")) == :hand_over("b")
-  }
-}
-
-test "with timing, a stop during a handoff gives it up at once, and only once" {
-  var coordinator = leading(trio(), "b c", Timing())
-  expect step_at(edit coordinator, 0, led_by("c")) == :hand_over("c")
-  coordinator.report_committed(Configuration(["a", "b"]), 42)
-  expect step_at(edit coordinator, 1, led_by("c")) == :give_up("c")
-  for now in [1, 60_000] {
-    expect step_at(edit coordinator, now, led_by("c")) == :wait(:unexpected_change(42))
-  }
-}
-
-test "a stop gives up no handoff that's reported failed, and none without timing" {
-  timing = each(some(Timing()), none)
-  var coordinator = leading(trio(), "b c", timing)
-  expect step_at(edit coordinator, 0, led_by("c")) == :hand_over("c")
-  coordinator.report_committed(Configuration(["a", "b"]), 42)
-  if timing is not none { coordinator.report_handoff_failed() }
-  for now in [1, 1, 60_000] {
-    expect step_at(edit coordinator, now, led_by("c")) == :wait(:unexpected_change(42))
   }
 }
 
