@@ -3,7 +3,7 @@
 
 import membership { Configuration, Goal, Id, Time, Timing }
 import random
-import ./raft { Cluster, Message, latest, names, random_goal, relying_on_a_learner }
+import ./raft { Cluster, Event, Message, names, random_goal, relying_on_a_learner }
 
 // In milliseconds. A message takes one hop, and an election timeout is drawn from 1 to 2 seconds.
 const hop = 10
@@ -64,7 +64,7 @@ fn Group.hears_a_quorum(self, leader: Id) -> Bool {
     id == leader or @cluster.now - (@answered_at.get((id, leader)) else 0) < longest_timeout
   })
 
-  @configuration_of(leader).has_quorum(Set.of(heard))
+  @cluster.configuration_of(leader).has_quorum(Set.of(heard))
 }
 
 fn Group.deliver(edit self, message: Message) {
@@ -75,7 +75,7 @@ fn Group.deliver(edit self, message: Message) {
 
   // The Raft asks everyone for a vote, where the README has it ask only the voters.
   if message.body is :ask_for_vote(_, is_handoff) {
-    if not @configuration_of(sender).is_voter(receiver) { return }
+    if not @cluster.configuration_of(sender).is_voter(receiver) { return }
     if @has_a_leader(receiver) and not is_handoff { return }
   }
 
@@ -99,7 +99,7 @@ fn Group.lead(edit self, leader: Id, goal: Goal) -> Bool {
     return false
   }
 
-  members = @configuration_of(leader).members()
+  members = @cluster.configuration_of(leader).members()
   if members.has_any(@left_out) { @has_taken_one_back = true }
   @left_out.extend(
     names.filter(id => not members.has(id) and not @cluster.nodes[id].log.is_empty())
@@ -108,10 +108,6 @@ fn Group.lead(edit self, leader: Id, goal: Goal) -> Bool {
   @cluster.nodes[leader].report_commit_index()
   @cluster.nodes[leader].apply(1000)
   @cluster.steer(leader, goal)
-}
-
-fn Group.configuration_of(self, id: Str) -> Configuration {
-  latest(@cluster.nodes[id].log)?.0 else panic("it has a log")
 }
 
 // Runs until this time, or until a leader says that it's done. Returns that leader.
@@ -155,7 +151,7 @@ test "a leader that's lost is replaced while a dropped learner keeps standing" {
 
 test "a voter that's removed on the way to a new goal doesn't depose the leader" {
   var group = group_of(["a", "b", "c"], [], u64(each(0..10)))
-  while not group.configuration_of("a").is_joint() {
+  while not group.cluster.configuration_of("a").is_joint() {
     expect group.run_until(group.cluster.now + heartbeat, Goal(["a", "b", "d"])) is none
     expect group.cluster.now < 30_000
   }
@@ -168,7 +164,7 @@ test "a removed voter doesn't depose a leader that's waiting for the named one" 
   var group = group_of(["a", "b", "c", "d"], [], u64(each(0..10)), timing: none)
   group.lost.add("d")
   expect group.run_until(60_000, Goal(["a", "b", "d"], leader: "d")) is none
-  expect group.configuration_of("a") == Configuration(["a", "b", "d"])
+  expect group.cluster.configuration_of("a") == Configuration(["a", "b", "d"])
   expect group.leaders.values() == ["a"]
 }
 
@@ -203,7 +199,8 @@ fn run(seed: u64, timing: Timing?) -> Group {
 
   // A machine that's taken back may bring a later term with it, which costs an election.
   if not group.has_taken_one_back {
-    handoffs = ["handoff", "handoff at the goal"].sum(kind => group.cluster.taken.get(kind) else 0)
+    kinds = [Event.departing_handoff, :handoff_in_place_of_done]
+    handoffs = kinds.sum(kind => group.cluster.tally.get(kind) else 0)
     expect group.cluster.led_terms.size == 1 + handoffs
   }
 

@@ -5,7 +5,7 @@
 // leader. There are no election timers here, and any request for a vote may be answered.
 // elections.tests adds the timers, and the README's rules that go with them.
 
-import membership { Configuration, Coordinator, Goal, Id, Index, Time, Timing }
+import membership { Configuration, Coordinator, Goal, Id, Index, Step, Time, Timing }
 import random
 
 pub const names: List<Id> = ["a", "b", "c", "d", "e", "f"]
@@ -45,6 +45,26 @@ pub data Node {
   leadership: Leadership? = none,
 }
 
+// The steps, waits and faults that a cluster counts, so that a test can tell that its runs had
+// them.
+pub type Event =
+  | learners_changed
+  | joint_entered
+  | joint_left
+  | joint_undone
+  | departing_handoff
+  | handoff_in_place_of_done
+  | handoff_given_up
+  | not_steady
+  | overdue
+  | resting
+  | unfit_to_lead
+  | late_progress
+  | handoff_failed
+  | proposal_refused
+  | coordinator_replaced
+  | disk_lost
+
 pub data Cluster {
   nodes: Map<Id, Node>,
   timing: Timing?,
@@ -60,8 +80,7 @@ pub data Cluster {
   trusted: Set<Id>,
   // The longest log that each machine has lost with its disk.
   lost_logs: Map<Id, Index> = Map(),
-  // How often each kind of step or fault happened.
-  taken: Map<Text, Int> = Map(),
+  tally: Map<Event, Int> = Map(),
 }
 
 pub fn Cluster.new(
@@ -84,6 +103,20 @@ pub fn latest(log: [Entry]) -> (Configuration, Index)? {
   }
 
   none
+}
+
+fn configuration_for(goal: Goal) -> Configuration {
+  Configuration(goal.voters.keys(), goal.learners.keys())
+}
+
+pub fn Cluster.configuration_of(self, id: Str) -> Configuration {
+  latest(@nodes[id].log)?.0 else panic("it has a log")
+}
+
+// Whether a machine's latest configuration is the goal's, and gives it a vote.
+fn Cluster.is_a_voter_at(self, id: Str, goal: Goal) -> Bool {
+  current = @configuration_of(id)
+  current == configuration_for(goal) and current.is_voter(id)
 }
 
 fn recency_of(log: [Entry]) -> Recency { (log.last()?.term else 0, log.size) }
@@ -126,7 +159,7 @@ pub fn Cluster.deliver(edit self, message: Message) {
       is_late = index < (leadership.progress.get(sender) else 0)
       if not is_late { leadership.progress[sender] = index }
       leadership.coordinator.report_progress(sender, index)
-      if is_late { @taken.increment("late progress") }
+      if is_late { @tally.increment(:late_progress) }
       @advance_commit(receiver)
     }
     :take_over => @campaign(receiver, is_handoff: true)
@@ -203,7 +236,7 @@ fn Cluster.replace_coordinator(edit self, leader: Str) {
   leadership.coordinator = coordinator_for(leader, node.log, leadership.term_start, @timing, @now)
   leadership.applied = 0
   leadership.is_handing_over = false
-  @taken.increment("new coordinator")
+  @tally.increment(:coordinator_replaced)
 }
 
 // Sends a follower at most `batch` of the entries that it lacks. The leader looks at the follower's
@@ -312,7 +345,7 @@ fn Cluster.expect_to_survive_a_loss(self) {
 fn Cluster.expect_done(self, leader: Str, goal: Goal) {
   if goal.leader is some(named) { expect leader == named }
   node = @nodes[leader]
-  wanted = Configuration(goal.voters.keys(), goal.learners.keys())
+  wanted = configuration_for(goal)
   expect latest(node.log[..node.commit_index])?.0 == wanted
   for id in @electable() {
     log = @nodes[id].log
@@ -322,11 +355,19 @@ fn Cluster.expect_done(self, leader: Str, goal: Goal) {
 
 // Takes the leader's next step, and returns whether it says that it's done.
 pub fn Cluster.steer(edit self, leader: Str, goal: Goal, log_refuses: Bool = false) -> Bool {
-  edit node = @nodes[leader]
-  edit leadership = node.leadership else return false
-  (current, configured_at) = latest(node.log) else panic("a leader has a configuration")
-
+  edit leadership = @nodes[leader].leadership else return false
   step = leadership.coordinator.next_step(goal)
+  @check_step(leader, goal, step)
+  if @event_of(leader, goal, step, log_refuses) is some(event) { @tally.increment(event) }
+  @carry_out(leader, step, log_refuses)
+  step is :done
+}
+
+// Checks a step against what's true of the cluster, before it's carried out.
+fn Cluster.check_step(self, leader: Str, goal: Goal, step: Step) {
+  node = @nodes[leader]
+  leadership = node.leadership else panic("only a leader takes steps")
+  (current, configured_at) = latest(node.log) else panic("a leader has a configuration")
   if step is not :wait(_) {
     expect leadership.is_handing_over == (step is :give_up(_))
     expect leadership.term_start <= node.commit_index
@@ -336,14 +377,6 @@ pub fn Cluster.steer(edit self, leader: Str, goal: Goal, log_refuses: Bool = fal
     :propose(next) => {
       expect configured_at <= node.commit_index
       expect next.is_voter(leader)
-      if log_refuses {
-        leadership.coordinator.report_not_appended()
-        @taken.increment("refusal")
-      } else {
-        node.log.push(Entry { term: node.term, configuration: next })
-        @trusted.add_all(next.voters)
-        @taken.increment(kind_of_change(current, next))
-      }
 
       // The leader may not have heard yet that a learner has lost its disk.
       for id in next.voters {
@@ -351,38 +384,50 @@ pub fn Cluster.steer(edit self, leader: Str, goal: Goal, log_refuses: Bool = fal
         if not current.is_voter(id) { expect held >= configured_at }
       }
     }
+    :hand_over(successor) => if @is_a_voter_at(leader, goal) { expect goal.leader == successor }
+    :give_up(_) => { expect @timing is not none }
+    :wait(reason) => { expect reason is not :unexpected_change(_) }
+    :done => @expect_done(leader, goal)
+  }
+}
+
+// What a step that has yet to be carried out counts as, if anything.
+fn Cluster.event_of(self, leader: Str, goal: Goal, step: Step, log_refuses: Bool) -> Event? {
+  current = @configuration_of(leader)
+  match step {
+    :propose(_) if log_refuses => :proposal_refused
+    :propose(next) if next.is_joint() => :joint_entered
+    :propose(_) if not current.is_joint() => :learners_changed
+    :propose(next) if next.voters == current.voters => :joint_left
+    :propose(_) => :joint_undone
+    :hand_over(_) if @is_a_voter_at(leader, goal) => :handoff_in_place_of_done
+    :hand_over(_) => :departing_handoff
+    :give_up(_) => :handoff_given_up
+    :wait(:not_steady(_, _)) => :not_steady
+    :wait(:overdue(_)) => :overdue
+    :wait(:resting(_)) => :resting
+    :wait(:unfit_to_lead(_, _)) => :unfit_to_lead
+    :wait(_) | :done => none
+  }
+}
+
+fn Cluster.carry_out(edit self, leader: Str, step: Step, log_refuses: Bool) {
+  edit node = @nodes[leader]
+  edit leadership = node.leadership else panic("only a leader takes steps")
+  match step {
+    :propose(_) if log_refuses => leadership.coordinator.report_not_appended()
+    :propose(next) => {
+      node.log.push(Entry { term: node.term, configuration: next })
+      @trusted.add_all(next.voters)
+    }
     :hand_over(successor) => {
       leadership.is_handing_over = true
-      is_at_goal = current == Configuration(goal.voters.keys(), goal.learners.keys())
-      if is_at_goal and current.is_voter(leader) {
-        expect goal.leader == successor
-        @taken.increment("handoff at the goal")
-      } else {
-        @taken.increment("handoff")
-      }
-
       @replicate(leader, successor, 1000)
       @send(leader, successor, :take_over)
     }
-    :give_up(_) => {
-      expect @timing is not none
-      leadership.is_handing_over = false
-      @taken.increment("give up")
-    }
-    :wait(reason) => {
-      expect reason is not :unexpected_change(_)
-      if reason is :not_steady(_, _) { @taken.increment("not steady") }
-      if reason is :overdue(_) { @taken.increment("overdue") }
-      if reason is :resting(_) { @taken.increment("resting") }
-      if reason is :unfit_to_lead(_, _) { @taken.increment("unfit to lead") }
-    }
-    :done => {
-      @expect_done(leader, goal)
-      return true
-    }
+    :give_up(_) => leadership.is_handing_over = false
+    :wait(_) | :done => {}
   }
-
-  false
 }
 
 fn Cluster.give_up_handoff(edit self, leader: Str) {
@@ -390,20 +435,14 @@ fn Cluster.give_up_handoff(edit self, leader: Str) {
   if not leadership.is_handing_over { return }
   leadership.is_handing_over = false
   leadership.coordinator.report_handoff_failed()
-  @taken.increment("failed handoff")
+  @tally.increment(:handoff_failed)
 }
 
 // The machine comes back empty under the same name. What it sent before may still arrive.
 fn Cluster.lose_disk(edit self, id: Str) {
   @lost_logs[id] = max(@nodes[id].log.size, @lost_logs.get(id) else 0)
   @nodes[id] = Node { log: [] }
-  @taken.increment("lost disk")
-}
-
-fn kind_of_change(current: Configuration, next: Configuration) -> Text {
-  if next.is_joint() { return "enter" }
-  if not current.is_joint() { return "learners" }
-  if next.voters == current.voters { "leave" } else { "undo" }
+  @tally.increment(:disk_lost)
 }
 
 fn Cluster.report_health(edit self, leader: Str, healthy: [Id]) {
@@ -510,13 +549,12 @@ fn Cluster.recover(edit self, goal: Goal) {
   // That's three changes, two handoffs and a round to see that it's done.
   for _ in 0..6 {
     [leader] = @leaders() else panic("there should be one leader")
-    (configuration, _) = latest(@nodes[leader].log) else panic("a leader has a configuration")
-    @work_with(leader, configuration.members().keys())
+    @work_with(leader, @configuration_of(leader).members().keys())
     if @timing is some(timing) { @pass_time(timing.steady_time) }
 
     // The log refuses a proposal once, which mustn't cost a round.
     if @steer(leader, goal, log_refuses: true) or @steer(leader, goal) {
-      expect latest(@committed)?.0 == Configuration(goal.voters.keys(), goal.learners.keys())
+      expect latest(@committed)?.0 == configuration_for(goal)
       expect goal.voters.has(leader)
       return
     }
@@ -532,7 +570,7 @@ fn brisk() -> Timing {
   Timing(silence: 30, steady_time: 4, patience: 12, handoff_limit: 2, rest: 8)
 }
 
-fn run(seed: u64, timing: Timing? = none) -> Cluster {
+fn run(seed: u64, timing: Timing?) -> Cluster {
   var rng = random.new(seed), cluster = Cluster(timing)
   cluster.suffer(edit rng)
   cluster.recover(random_goal(edit rng))
@@ -711,42 +749,31 @@ test "a removed voter that comes back empty under its old name could revive the 
   expect cluster.electable() == ["c", "d", "e", "f"]
 }
 
+// These are two tests because each gets its own budget of seeds. One would try half as many.
 test "no term has two leaders, no commit is lost, and the goal is reached" (seed: u64) {
   set_time_limit(120s)
-  _ = run(seed)
+  _ = run(seed, timing: none)
 }
 
-test "the runs take every kind of step, many times" {
-  set_time_limit(120s)
-  var taken = Map<Text, Int>()
-  for seed in 0..200 {
-    for kind, count in run(u64(seed)).taken { taken.get_or_insert(kind, 0) += count }
-  }
-
-  for kind in ["learners", "enter", "leave", "undo", "handoff"] { expect taken[kind] >= 20 }
-  for kind in ["handoff at the goal", "unfit to lead"] { expect taken[kind] >= 20 }
-  for fault in ["late progress", "failed handoff", "refusal", "new coordinator", "lost disk"] {
-    expect taken[fault] >= 20
-  }
-}
-
-test "with timing too, no term has two leaders, no commit is lost, and the goal is reached" (
-  seed: u64,
-) {
+test "the same holds with timing" (seed: u64) {
   set_time_limit(120s)
   _ = run(seed, brisk())
 }
 
-test "the runs with timing take every kind of step, and wait for every reason about time" {
+// What the runs have to go through many times, without timing or with it.
+fn must_be_common(event: Event, has_timing: Bool) -> Bool {
+  match event {
+    :learners_changed | :joint_entered | :joint_left | :joint_undone | :departing_handoff => true
+    :handoff_given_up | :not_steady | :overdue | :resting => has_timing
+    :handoff_in_place_of_done | :unfit_to_lead | :late_progress | :handoff_failed
+      | :proposal_refused | :coordinator_replaced | :disk_lost => not has_timing
+  }
+}
+
+test "the runs have every kind of step, wait and fault, many times" {
   set_time_limit(120s)
-  var taken = Map<Text, Int>()
-  for seed in 0..200 {
-    for kind, count in run(u64(seed), brisk()).taken { taken.get_or_insert(kind, 0) += count }
-  }
-
-  for kind in ["learners", "enter", "leave", "undo", "handoff", "give up"] {
-    expect taken[kind] >= 20
-  }
-
-  for reason in ["not steady", "overdue", "resting"] { expect taken[reason] >= 20 }
+  timing = each(some(brisk()), none)
+  tallies = List.filled_by(200, seed => run(u64(seed), timing).tally)
+  rare = Event.all.filter(event => tallies.sum(tally => tally.get(event) else 0) < 20)
+  expect rare.filter(event => must_be_common(event, has_timing: timing is not none)) == []
 }
