@@ -31,6 +31,7 @@ type Group {
 }
 
 fn Group.new(take cluster: Cluster, seed: u64) -> Group {
+  cluster.asks_only_voters = true
   var group = Group { cluster, rng: random.new(seed) }
   for id in names { group.restart_timer(id) }
   group
@@ -73,10 +74,8 @@ fn Group.deliver(edit self, message: Message) {
     return
   }
 
-  // The Raft asks everyone for a vote, where the README has it ask only the voters.
-  if message.body is :ask_for_vote(_, is_handoff) {
-    if not @cluster.configuration_of(sender).is_voter(receiver) { return }
-    if @has_a_leader(receiver) and not is_handoff { return }
+  if message.body is :ask_for_vote(_, is_handoff) and not is_handoff and @has_a_leader(receiver) {
+    return
   }
 
   @cluster.deliver(message)

@@ -68,6 +68,8 @@ pub type Event =
 pub data Cluster {
   nodes: Map<Id, Node>,
   timing: Timing?,
+  // The README has a candidate ask only its own voters. Safety mustn't depend on that.
+  asks_only_voters: Bool = false,
   now: Time = 0,
   in_flight: List<Message> = [],
   delayed: List<Message> = [],
@@ -175,8 +177,10 @@ pub fn Cluster.campaign(edit self, candidate: Str, is_handoff: Bool = false) {
   node.has_voted = true
   node.votes = Set<Id>()
   recency = recency_of(node.log)
+  configuration = @configuration_of(candidate)
   for id in names {
-    if id != candidate { @send(candidate, id, :ask_for_vote(recency, is_handoff)) }
+    if id == candidate or (@asks_only_voters and not configuration.is_voter(id)) { continue }
+    @send(candidate, id, :ask_for_vote(recency, is_handoff))
   }
 
   @count_vote(candidate, candidate)
