@@ -3,7 +3,9 @@
 
 import membership { Configuration, Goal, Id, Time, Timing }
 import random
-import ./raft { Cluster, Event, Message, names, random_goal, relying_on_a_learner }
+import ./cluster { Cluster, Message, names }
+import ./driving { elect, random_goal, relying_on_a_learner }
+import ./events { Event }
 
 // In milliseconds. A message takes one hop, and an election timeout is drawn from 1 to 2 seconds.
 const hop = 10
@@ -40,7 +42,7 @@ fn Group.new(take cluster: Cluster, seed: u64) -> Group {
 // The first voter has just been elected.
 fn group_of(voters: [Id], learners: [Id], seed: u64, timing: Timing? = Timing()) -> Group {
   var cluster = Cluster(timing, voters, learners)
-  cluster.elect(voters[0], names)
+  elect(edit cluster, voters[0], names)
   Group(cluster, seed)
 }
 
