@@ -1,6 +1,6 @@
 // Keeps what a leader has reported, and decides the group's next step.
 
-part timers
+part handoffs, timers
 
 import ./configuration {
   Configuration, Goal, Id, Index, all_are_a_quorum, is_at, more_is_a_quorum, shares_a_set,
@@ -9,7 +9,6 @@ import ./timing { Deadline, Time, Timing, end_of }
 import ./waiting { Reason, Standing, is_a_set_of, lacks_majority, obstacle }
 
 const default_max_lag = 100
-const max_handoffs_to_named = 3
 
 pub type Step =
   // Append this configuration to the log, and start using it at once.
@@ -56,12 +55,7 @@ pub unique type Coordinator {
   internal readonly commit_index: Index,
   healthy: Set<Id>,
   progress: Map<Id, Index>,
-  failed_handoffs: Int,
-  // The failed handoffs are numbered from 1, and this has the number of each member's latest.
-  last_failures: Map<Id, Int>,
-  // The leader that the last asking's goal named, and its handoffs in place of `:done` so far.
-  named: Id?,
-  handoffs_to_named: Int,
+  handoffs: Handoffs,
   state: State,
   // The entry of the unexpected configuration that stopped the coordinator, if one has.
   internal readonly stopped_at: Index?,
@@ -75,12 +69,8 @@ pub unique type Coordinator {
   unbroken_since: Map<Id, Time>,
   // The learners that were due a vote at the last asking, and when their patience started.
   due_since: Map<Id, Time>,
-  // When the latest handoff failed, if any has.
-  failed_at: Time,
 }
   claim @term_start >= 1
-  claim every id: Id { 0 <= (@last_failures.get(id) else 0) <= @failed_handoffs }
-  claim 0 <= @handoffs_to_named <= max_handoffs_to_named
   claim if @state is :proposed(_, after) { after >= @configured_at }
   claim every id: Id {
     if @unbroken_since.get(id) is some(since) {
@@ -89,7 +79,9 @@ pub unique type Coordinator {
   }
   claim if @state is :handing_over(_, _) { not @is_resting() }
   // Rests take time, so giving up can't make the count of failures overflow.
-  claim if @timing is not none { 4 * (@failed_handoffs - 3) <= @failed_at - Int.min_value() }
+  claim if @timing is not none {
+    4 * (@handoffs.failures - 3) <= @handoffs.failed_at - Int.min_value()
+  }
   // Each fact only changes by the report that's about it.
   claim every method {
     @leader == old @leader and @term_start == old @term_start and @max_lag == old @max_lag
@@ -103,7 +95,7 @@ pub unique type Coordinator {
   }
   claim every method except [next_step] { identical(@due_since, old @due_since) }
   claim every method except [next_step] {
-    @named == old @named and @handoffs_to_named == old @handoffs_to_named
+    @handoffs.named == old @handoffs.named and @handoffs.to_named == old @handoffs.to_named
   }
   claim every method except [report_progress] { identical(@progress, old @progress) }
   claim every method except [report_commit_index, report_committed] {
@@ -145,8 +137,10 @@ pub fn Coordinator.new(
   claim result.leader == leader and result.term_start == term_start and result.max_lag == max_lag
   claim identical(result.configuration, old latest) and result.configured_at == latest_at
   claim result.state is :idle and result.commit_index == 0 and result.progress.is_empty()
-  claim result.last_failures.is_empty() and result.timing is none and not result.has_stopped()
-  claim result.handoffs_to_named == 0
+  claim result.handoffs.last_failures.is_empty()
+    and result.timing is none
+    and not result.has_stopped()
+  claim result.handoffs.to_named == 0
   claim every id: Id { result.healthy.has(id) == (id == leader) }
 
   var healthy = Set<Id>()
@@ -160,10 +154,7 @@ pub fn Coordinator.new(
     commit_index: 0,
     healthy,
     progress: Map(),
-    failed_handoffs: 0,
-    last_failures: Map(),
-    named: none,
-    handoffs_to_named: 0,
+    handoffs: Handoffs {},
     state: :idle,
     stopped_at: none,
     timing: none,
@@ -171,7 +162,6 @@ pub fn Coordinator.new(
     heard_at: Map(),
     unbroken_since: Map(),
     due_since: Map(),
-    failed_at: 0,
   }
 }
 
@@ -273,28 +263,6 @@ pub fn Coordinator.report_not_appended(edit self) {
   claim if old @state is :proposed(_, _) { @state is :idle } else { identical(@state, old @state) }
 
   if @state is :proposed(_, _) { @state = :idle }
-}
-
-// Reports that the leader has given up on a handoff, usually after an election timeout. The next
-// one goes to another member, if there's one that's fit for it. With timing, a rest comes first.
-pub fn Coordinator.report_handoff_failed(edit self) {
-  claim if old @state is :handing_over(_, _) {
-    @state is :idle
-  } else {
-    identical(@state, old @state)
-  }
-
-  claim if old @state is :handing_over(id, _) {
-    @has_one_more_failure(old self, id)
-  } else {
-    identical(self, old self)
-  }
-
-  :handing_over(id, _) = @state else return
-  @failed_handoffs += 1
-  @last_failures[id] = @failed_handoffs
-  @failed_at = @now
-  @state = :idle
 }
 
 // Whether a member is close enough to the leader to be relied on for a vote. It has to have the
@@ -403,11 +371,7 @@ pub fn Coordinator.next_step(edit self, goal: Goal) -> Step {
   }
 
   step = @plan(goal)
-  if @named != goal.leader {
-    @named = goal.leader
-    @handoffs_to_named = 0
-  }
-
+  @handoffs.record_name(goal.leader)
   if @timing is not none {
     @due_since = start_times(@configuration.learners.intersection(goal.voters), @due_since, @now)
   }
@@ -415,7 +379,7 @@ pub fn Coordinator.next_step(edit self, goal: Goal) -> Step {
   match step {
     :propose(next) => @state = :proposed(next, after: @commit_index)
     :hand_over(id) => {
-      if @configuration.lasting_voters(goal).has(@leader) { @handoffs_to_named += 1 }
+      if @configuration.lasting_voters(goal).has(@leader) { @handoffs.record_one_to_named() }
       @state = :handing_over(id, since: @now)
     }
     :give_up(_) => @report_handoff_failed()
@@ -545,32 +509,9 @@ fn Coordinator.last_step(self, goal: Goal) -> Step {
   if named == @leader { return :done }
   if not @healthy.has(named) { return :wait(:unfit_to_lead(named, :unhealthy)) }
   if not @is_caught_up(named) { return :wait(:unfit_to_lead(named, :behind)) }
-  if @handoffs_to(named) == max_handoffs_to_named { return :wait(:not_taken_over(named)) }
+  if @handoffs.are_used_up(named) { return :wait(:not_taken_over(named)) }
   if @rest_ends_at() is some(until) { return :wait(:resting(until)) }
   :hand_over(named)
-}
-
-// How many handoffs a member has had in place of `:done`, since the last asking that didn't name
-// it.
-internal fn Coordinator.handoffs_to(self, id: Str) -> Int {
-  if @named == id { @handoffs_to_named } else { 0 }
-}
-
-// The best of these to lead next. They take turns, so that one member that looks fit and never
-// takes over can't hold up the change, even if it's the goal's leader.
-fn Coordinator.successor(self, candidates: Set<Id>, goal: Goal) -> Id {
-  claim candidates.has(result)
-  claim every other in candidates { not @is_better_successor(other, result, goal) }
-
-  candidates.keys().min_by(
-    id => (
-      @last_failures.get(id) else 0,
-      goal.leader != id,
-      not goal.voters.has(id),
-      -(@progress.get(id) else 0),
-      id[..],
-    )
-  ) else panic("a ready quorum includes one of the lasting voters")
 }
 
 // What has to end before another step can start, if anything does.
@@ -613,17 +554,6 @@ pub spec fn Coordinator.keeps_its_vote(self, id: Str, next: Configuration) -> Bo
   @configuration.is_voter(id) and next.is_voter(id)
 }
 
-// An earlier last failure counts first, then being the goal's leader, a vote in the goal, a longer
-// log, and the name.
-pub spec fn Coordinator.is_better_successor(self, a: Str, b: Str, goal: Goal) -> Bool {
-  if @last_failure(a) != @last_failure(b) { return @last_failure(a) < @last_failure(b) }
-  if (goal.leader == a) != (goal.leader == b) { return goal.leader == a }
-  if goal.voters.has(a) != goal.voters.has(b) { return goal.voters.has(a) }
-  a_holds = @progress.get(a) else 0
-  b_holds = @progress.get(b) else 0
-  if a_holds != b_holds { a_holds > b_holds } else { a < b }
-}
-
 // The members that are healthy and caught up are a quorum both now and in this configuration, and
 // include everyone that it gives a vote.
 pub spec fn Coordinator.is_ready_for(self, next: Configuration) -> Bool {
@@ -652,33 +582,6 @@ pub spec fn Coordinator.awaits(self, committed: Configuration, index: Index) -> 
     and @state is :proposed(proposal, after)
     and committed == proposal
     and index > after
-}
-
-pub spec fn Coordinator.is_handing_over_to(self, id: Str) -> Bool {
-  @state is :handing_over(successor, _) and successor == id
-}
-
-pub spec fn Coordinator.is_handing_over_since(self, id: Str, time: Time) -> Bool {
-  @state is :handing_over(successor, since) and successor == id and since == time
-}
-
-// The number of the last handoff to this member that failed, or 0 if none has.
-pub spec fn Coordinator.last_failure(self, id: Str) -> Int { @last_failures.get(id) else 0 }
-
-// Since `before`, one handoff has failed, just now. Its successor went to the back of the line, and
-// everyone else kept their place.
-pub spec fn Coordinator.has_one_more_failure(self, before: Coordinator, id: Str) -> Bool {
-  @failed_handoffs == before.failed_handoffs + 1 and @failed_at == @now and every other: Id {
-    other == id
-      or (@last_failure(other) == before.last_failure(other)
-        and @last_failure(other) < @last_failure(id))
-  }
-}
-
-pub spec fn Coordinator.has_the_same_failures(self, before: Coordinator) -> Bool {
-  identical(@last_failures, before.last_failures)
-    and @failed_handoffs == before.failed_handoffs
-    and @failed_at == before.failed_at
 }
 
 pub spec fn Coordinator.has_stopped(self) -> Bool { @stopped_at is not none }
@@ -712,7 +615,7 @@ pub spec fn Coordinator.bears_out(self, reason: Reason, goal: Goal) -> Bool {
       and every id in ids { @ready().has(id) }
     :resting(until) => @is_resting()
       and @timing is some(timing)
-      and until == @failed_at + timing.rest_after(@failed_handoffs)
+      and until == @handoffs.failed_at + timing.rest_after(@handoffs.failures)
     :overdue(learners) => learners.size > 0
       and (every id: Id { learners.has(id) == @is_overdue(id, goal) })
       and every id, standing in learners { @has_standing(id, standing) }

@@ -132,26 +132,6 @@ fn Coordinator.standing(self, id: Str) -> Standing {
   }
 }
 
-// The successor, if the handoff has lasted its limit or the coordinator has stopped.
-fn Coordinator.successor_to_give_up(self) -> Id? {
-  timing = try @timing
-  :handing_over(id, since) = @state else return none
-  if @stopped_at is not none or @now >= end_of(since, timing.handoff_limit) { id } else { none }
-}
-
-// When the rest after a failed handoff ends, unless there's none under way.
-fn Coordinator.rest_ends_at(self) -> Deadline? {
-  claim (result is not none) == @is_resting()
-  claim if result is some(until) and @timing is some(timing) {
-    until == @failed_at + timing.rest_after(@failed_handoffs)
-  }
-
-  timing = try @timing
-  if @failed_handoffs == 0 { return none }
-  until = timing.end_of_rest(@failed_at, @failed_handoffs)
-  if @now < until { until } else { none }
-}
-
 // The member isn't the leader, and hasn't been reported healthy within the silence before a time.
 pub spec fn Coordinator.is_silent_at(self, id: Str, time: Time) -> Bool {
   @timing is some(timing)
@@ -218,18 +198,6 @@ pub spec fn Coordinator.joint_stage_is_next(self, goal: Goal) -> Bool {
     and next.outgoing.size > 0
 }
 
-pub spec fn Coordinator.is_to_give_up(self) -> Bool {
-  @timing is some(timing)
-    and @state is :handing_over(_, since)
-    and (@has_stopped() or @now - since >= timing.handoff_limit)
-}
-
-pub spec fn Coordinator.is_resting(self) -> Bool {
-  @timing is some(timing)
-    and @failed_handoffs > 0
-    and @now - @failed_at < timing.rest_after(@failed_handoffs)
-}
-
 // The member is healthy exactly if this time has yet to come, and if so, its silence ends then.
 pub spec fn Coordinator.is_healthy_until(self, id: Str, time: Deadline) -> Bool {
   if not @healthy.has(id) { return time <= @now }
@@ -237,17 +205,4 @@ pub spec fn Coordinator.is_healthy_until(self, id: Str, time: Deadline) -> Bool 
     and @heard_at.get(id) is some(at)
     and @now < time
     and time == at + timing.silence
-}
-
-// Whether a handoff is under way, when the last one failed, and the rest after it, or 0 if none
-// has.
-pub spec fn Coordinator.has_handoffs(self, is_under_way: Bool, failed_at: Time, rest: Int) -> Bool {
-  (@state is :handing_over(_, _)) == is_under_way
-    and failed_at <= @now
-    and @timing is some(timing)
-    and if @failed_handoffs == 0 {
-      rest == 0
-    } else {
-      failed_at == @failed_at and rest == timing.rest_after(@failed_handoffs)
-    }
 }

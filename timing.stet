@@ -43,20 +43,6 @@ pub InvalidTiming is Shown {
   }
 }
 
-// When the rest after a failed handoff ends, given how many have failed, counting that one.
-internal fn Timing.end_of_rest(self, failed_at: Time, failures: Int) -> Deadline {
-  claim result == failed_at + @rest_after(failures)
-
-  times = match failures {
-    ..=1 => 1
-    2 => 2
-    3 => 4
-    else => 8
-  }
-
-  i128(failed_at) + i128(@rest) * times
-}
-
 // The rest doubles with each failure after the first, up to eight times the setting.
 pub spec fn Timing.rest_after(self, failures: Int) -> Int {
   claim result >= @rest
