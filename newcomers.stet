@@ -1,63 +1,6 @@
-// What the time changes for a coordinator that has timing.
+// With timing, when a newcomer is steady enough to get its vote, and when it's overdue for it.
 
 part of coordinator
-
-// Makes a coordinator as `new` does, which also keeps time from `now` on.
-pub fn Coordinator.with_timing(
-  leader: Str,
-  take latest: Configuration,
-  latest_at: Index,
-  term_start: Index,
-  now: Time,
-  timing: Timing,
-  max_lag: Size = default_max_lag,
-) -> Coordinator {
-  require term_start >= 1
-  claim result.timing == timing and result.now == now
-  claim identical(
-    Coordinator { ..result, timing: none, now: 0 },
-    Coordinator(leader, old latest, latest_at, term_start, max_lag),
-  )
-
-  var coordinator = Coordinator(leader, latest, latest_at, term_start, max_lag)
-  coordinator.timing = timing
-  coordinator.now = now
-  coordinator
-}
-
-// Reports the time. Everything happens at the latest time reported, so report it before the rest.
-// An earlier time is ignored, and so is any time if the coordinator has no timing.
-pub fn Coordinator.report_time(edit self, now: Time) {
-  spec moves_on = old @timing is not none and now > old @now
-
-  claim if moves_on { @now == now } else { identical(self, old self) }
-
-  // Time only takes a member's health, and does so exactly when its silence ends.
-  claim if moves_on {
-    every id: Id {
-      @healthy.has(id) == ((old @healthy).has(id) and not @is_silent_at(id, now))
-    }
-  }
-
-  // A learner has a break if it goes silent, or if it's behind as the time moves on.
-  claim if moves_on {
-    every id: Id {
-      @last_break(id) == if @is_ready_learner(id) { (old self).last_break(id) } else { now }
-    }
-  }
-
-  timing = @timing else return
-  if now <= @now { return }
-
-  healthy = @healthy.filter(id => {
-    id == @leader or (@heard_at.get(id) is some(at) and now < end_of(at, timing.silence))
-  })
-
-  unbroken = @configuration.learners.filter(id => healthy.has(id) and @is_caught_up(id))
-  @unbroken_since = start_times(unbroken, @unbroken_since, @now)
-  @healthy = healthy
-  @now = now
-}
 
 // Start times for just these members. One that had a start time keeps it, and the rest start now.
 fn start_times(ids: Set<Id>, earlier: Map<Id, Time>, now: Time) -> Map<Id, Time> {
@@ -132,11 +75,8 @@ fn Coordinator.standing(self, id: Str) -> Standing {
   }
 }
 
-// The member isn't the leader, and hasn't been reported healthy within the silence before a time.
-pub spec fn Coordinator.is_silent_at(self, id: Str, time: Time) -> Bool {
-  @timing is some(timing)
-    and id != @leader
-    and not (@heard_at.get(id) is some(at) and time - at < timing.silence)
+pub spec fn Coordinator.is_due_a_vote(self, id: Str, goal: Goal) -> Bool {
+  @configuration.learners.has(id) and goal.voters.has(id)
 }
 
 pub spec fn Coordinator.is_ready_learner(self, id: Str) -> Bool {
@@ -196,13 +136,4 @@ pub spec fn Coordinator.joint_stage_is_next(self, goal: Goal) -> Bool {
   @configuration.voters.has(@leader)
     and @configuration.next_toward(goal) is some(next)
     and next.outgoing.size > 0
-}
-
-// The member is healthy exactly if this time has yet to come, and if so, its silence ends then.
-pub spec fn Coordinator.is_healthy_until(self, id: Str, time: Deadline) -> Bool {
-  if not @healthy.has(id) { return time <= @now }
-  @timing is some(timing)
-    and @heard_at.get(id) is some(at)
-    and @now < time
-    and time == at + timing.silence
 }
