@@ -1,6 +1,6 @@
 // Keeps what a leader has reported. planning.stet decides the group's next step from it.
 
-part handoffs, newcomers, planning
+part guarantees, handoffs, newcomers, planning
 
 import ./configuration {
   Configuration, Goal, Id, Index, all_are_a_quorum, is_at, more_is_a_quorum, shares_a_set,

@@ -43,18 +43,17 @@ fn Handoffs.end_of_rest(self, timing: Timing) -> Deadline? {
   i128(@failed_at) + i128(timing.rest) * times
 }
 
-// Records the leader that an asking's goal names. Any change of name starts the count again.
-fn Handoffs.record_name(edit self, named: Id?) {
-  if @named == named { return }
-  @named = named
-  @to_named = 0
-}
+// Records the leader that an asking's goal names, and whether it's answered with a handoff in place
+// of `:done`. Any change of name starts the count again.
+fn Handoffs.record_asking(edit self, named: Id?, is_in_place_of_done: Bool) {
+  proved require if is_in_place_of_done { named is some(id) and not @are_used_up(id) }
 
-// Records that a handoff starts in place of `:done`.
-fn Handoffs.record_one_to_named(edit self) {
-  proved require @to_named < max_handoffs_to_named
+  if @named != named {
+    @named = named
+    @to_named = 0
+  }
 
-  @to_named += 1
+  if is_in_place_of_done { @to_named += 1 }
 }
 
 // Whether a member has had all the handoffs that it gets in place of `:done`.
@@ -82,12 +81,18 @@ pub fn Coordinator.report_handoff_failed(edit self) {
   @state = :idle
 }
 
-// The best of these to lead next. They take turns, so that one member that looks fit and never
-// takes over can't hold up the change, even if it's the goal's leader.
-fn Coordinator.successor(self, candidates: Set<Id>, goal: Goal) -> Id {
-  claim candidates.has(result)
-  claim every other in candidates { not @is_better_successor(other, result, goal) }
+// The best member to succeed a departing leader, of those that are ready and keep their votes. They
+// take turns, so that one member that looks fit and never takes over can't hold up the change, even
+// if it's the goal's leader.
+fn Coordinator.successor(self, ready: Set<Id>, goal: Goal) -> Id {
+  spec lasting = @configuration.lasting_voters(goal)
 
+  claim ready.has(result) and lasting.has(result)
+  claim every other in ready {
+    if lasting.has(other) { not @is_better_successor(other, result, goal) }
+  }
+
+  candidates = @configuration.lasting_voters(goal).intersection(ready)
   candidates.keys().min_by(
     id => (
       @handoffs.last_failures.get(id) else 0,
@@ -97,6 +102,14 @@ fn Coordinator.successor(self, candidates: Set<Id>, goal: Goal) -> Id {
       id[..],
     )
   ) else panic("a ready quorum includes one of the lasting voters")
+}
+
+// What keeps the named leader from getting a handoff in place of `:done`, if anything does.
+fn Coordinator.obstacle_to_leading(self, named: Str) -> Reason? {
+  if not @healthy.has(named) { return :unfit_to_lead(named, :unhealthy) }
+  if not @is_caught_up(named) { return :unfit_to_lead(named, :behind) }
+  if @handoffs.are_used_up(named) { return :not_taken_over(named) }
+  none
 }
 
 // The successor, if the handoff has lasted its limit or the coordinator has stopped.

@@ -19,6 +19,11 @@ internal fn Coordinator.last_break(self, id: Str) -> Time { @unbroken_since.get(
 // When a learner's patience started. If it hasn't, that's at this asking.
 fn Coordinator.patience_start(self, id: Str) -> Time { @due_since.get(id) else @now }
 
+// When the patience of each learner that's due a vote started. Anyone else's is forgotten.
+fn Coordinator.patience_starts(self, goal: Goal) -> Map<Id, Time> {
+  start_times(@configuration.learners.intersection(goal.voters), @due_since, @now)
+}
+
 // When a learner will be steady, if it has no further break.
 fn Coordinator.steady_at(self, id: Str, timing: Timing) -> Deadline {
   end_of(@last_break(id), timing.steady_time)

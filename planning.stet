@@ -33,7 +33,7 @@ pub Step is Shown {
 pub fn Coordinator.next_step(edit self, goal: Goal) -> Step {
   claim never panics
 
-  // So all that `plan` claims is true of this function too.
+  // So all that guarantees.stet claims of `plan` is true of this function too.
   claim identical(result, (old self).plan(goal))
 
   // One step at a time.
@@ -112,17 +112,15 @@ pub fn Coordinator.next_step(edit self, goal: Goal) -> Step {
   }
 
   step = @plan(goal)
-  @handoffs.record_name(goal.leader)
-  if @timing is not none {
-    @due_since = start_times(@configuration.learners.intersection(goal.voters), @due_since, @now)
-  }
+
+  // A leader that isn't departing only hands over once it has finished the change.
+  is_in_place_of_done = step is :hand_over(_) and not @is_departing(goal)
+  @handoffs.record_asking(goal.leader, is_in_place_of_done)
+  if @timing is not none { @due_since = @patience_starts(goal) }
 
   match step {
     :propose(next) => @state = :proposed(next, after: @commit_index)
-    :hand_over(id) => {
-      if @configuration.lasting_voters(goal).has(@leader) { @handoffs.record_one_to_named() }
-      @state = :handing_over(id, since: @now)
-    }
+    :hand_over(id) => @state = :handing_over(id, since: @now)
     :give_up(_) => @report_handoff_failed()
     :wait(_) | :done => {}
   }
@@ -130,129 +128,57 @@ pub fn Coordinator.next_step(edit self, goal: Goal) -> Step {
   step
 }
 
+// Chooses the next step, and changes nothing. The first of these that applies decides.
 fn Coordinator.plan(self, goal: Goal) -> Step {
-  // A step needs a ready quorum and steady newcomers, and waits for nobody else.
-  claim (result is :propose(_))
-    == (@is_settled()
-      and @configuration.next_toward(goal) is some(next)
-      and @keeps_its_vote(@leader, next)
-      and @is_ready_for(next)
-      and every id in next.voters { @configuration.is_voter(id) or @has_had_its_steady_time(id) })
-
-  // A rest only holds up a handoff, and is only the reason when nothing else does.
-  claim if @configuration.next_toward(goal) returns next {
-    (result is :hand_over(_) | :wait(:resting(_)))
-      == ((@is_settled()
-          and not @keeps_its_vote(@leader, next else @configuration)
-          and @is_ready_for(@configuration))
-        or (goal.leader is some(named)
-          and @is_to_make_way_for(named, goal)
-          and @ready().has(named)
-          and @handoffs_to(named) < 3))
-  }
-
-  // The goal's leader is only waited for once nothing else is left to do.
-  claim (result is :wait(:unfit_to_lead(_, _)))
-    == (goal.leader is some(named) and @is_to_make_way_for(named, goal) and not @ready().has(named))
-
-  // After three handoffs to it, that's the reason in place of the next handoff or rest.
-  claim (result is :wait(:not_taken_over(_)))
-    == (goal.leader is some(named)
-      and @is_to_make_way_for(named, goal)
-      and @ready().has(named)
-      and @handoffs_to(named) == 3)
-
-  claim if result is :hand_over(_) { not @is_resting() }
-
-  // A group whose voters are in good shape is never kept waiting, whatever its read replicas do,
-  // except to wait out a steady time or a rest, or for a named leader that hasn't taken over.
-  claim if @is_settled() and @voters_are_ready(goal) and result is :wait(reason) {
-    reason is :not_taken_over(_)
-      or (@timing is not none and reason is :not_steady(_, _) | :overdue(_) | :resting(_))
-  }
-
-  // An overdue learner comes before every other reason about members, but the voters' own majority.
-  claim (result is :wait(:overdue(_)))
-    == (@is_settled()
-      and @configuration.has_quorum(@healthy)
-      and any id: Id { @is_overdue(id, goal) })
-
-  // No overdue learner looks perfect. What's said of each shows why it has no vote.
-  claim if result is :wait(:overdue(learners)) {
-    every _, standing in learners { @shows_a_fault(standing) }
-  }
-
-  // A leader that keeps its vote only hands over to the goal's leader. For any other, none of the
-  // fit members that keep their votes would be a better successor.
-  claim if result is :hand_over(id) and @configuration.next_toward(goal) returns next {
-    if @keeps_its_vote(@leader, next else @configuration) {
-      goal.leader == id
-    } else {
-      every other: Id {
-        if @ready().has(other) and @keeps_its_vote(other, next else @configuration) {
-          not @is_better_successor(other, id, goal)
-        }
-      }
-    }
-  }
-
-  // A handoff is given up as soon as it has lasted the limit or the coordinator has stopped,
-  // whoever is healthy.
-  claim (result is :give_up(_)) == @is_to_give_up()
-  claim if result is :give_up(id) { @is_handing_over_to(id) }
-
-  claim if result is :wait(reason) { @bears_out(reason, goal) }
-  claim if @has_stopped() { result is :give_up(_) | :wait(:unexpected_change(_)) }
+  claim never panics
+  claim terminates
 
   if @successor_to_give_up() is some(id) { return :give_up(id) }
   if @unfinished_business() is some(reason) { return :wait(reason) }
 
-  // A departing leader stays until the joint stage, in which any of the new voters can be elected.
-  ready = @ready()
-  proof more_is_a_quorum(@configuration, ready, @healthy)
-  prove if @voters_are_ready(goal) { @configuration.has_quorum(ready) } by {
-    all_are_a_quorum(@configuration, ready)
+  is_departing = @is_departing(goal)
+  if not is_departing and @configuration.next_toward(goal) is some(next) {
+    return @plan_proposal(next)
   }
 
-  lasting = @configuration.lasting_voters(goal)
-  if lasting.has(@leader) and @configuration.next_toward(goal) is some(next) {
-    proof more_is_a_quorum(next, ready, @healthy)
-    prove if @voters_are_ready(goal) { next.has_quorum(ready) } by { all_are_a_quorum(next, ready) }
-    prove every id: Id {
-      @is_unsteady_newcomer(id, next)
-        == (@is_due_a_vote(id, goal) and @joint_stage_is_next(goal) and not @is_steady(id))
-    }
+  @plan_leadership(goal, is_departing)
+}
 
-    overdue = @overdue_newcomers(next)
-    prove if not overdue.is_empty() { @is_overdue(overdue.key_at(0), goal) }
-    if not overdue.is_empty() and @configuration.has_quorum(@healthy) {
-      return :wait(:overdue(overdue))
-    }
-
-    if obstacle(@configuration, next, @healthy, ready) is some(reason) { return :wait(reason) }
-    if @steady_wait(next) is some((ids, until)) { return :wait(:not_steady(ids, until)) }
-    return :propose(next)
+// Proposes the next configuration, unless its members aren't ready for it.
+fn Coordinator.plan_proposal(self, take next: Configuration) -> Step {
+  overdue = @overdue_newcomers(next)
+  if not overdue.is_empty() and @configuration.has_quorum(@healthy) {
+    return :wait(:overdue(overdue))
   }
 
+  if obstacle(@configuration, next, @healthy, @ready()) is some(reason) { return :wait(reason) }
+  if @steady_wait(next) is some((ids, until)) { return :wait(:not_steady(ids, until)) }
+  :propose(next)
+}
+
+// What a leader does that has nothing to propose, since it's departing or has finished the change.
+fn Coordinator.plan_leadership(self, goal: Goal, is_departing: Bool) -> Step {
   // Even `:done` needs a quorum, since members get shut down on this leader's word.
+  ready = @ready()
   if obstacle(@configuration, @configuration, @healthy, ready) is some(reason) {
     return :wait(reason)
   }
 
-  if lasting.has(@leader) { return @last_step(goal) }
+  // A leader that keeps its vote only makes way for the member that the goal names.
+  wanted = goal.leader else @leader
+  if not is_departing {
+    if wanted == @leader { return :done }
+    if @obstacle_to_leading(wanted) is some(reason) { return :wait(reason) }
+  }
+
   if @rest_ends_at() is some(until) { return :wait(:resting(until)) }
-  :hand_over(@successor(lasting.intersection(ready), goal))
+  :hand_over(if is_departing { @successor(ready, goal) } else { wanted })
 }
 
-// What's left once the goal's members are committed. Only the goal's leader will do as a successor.
-fn Coordinator.last_step(self, goal: Goal) -> Step {
-  named = goal.leader else return :done
-  if named == @leader { return :done }
-  if not @healthy.has(named) { return :wait(:unfit_to_lead(named, :unhealthy)) }
-  if not @is_caught_up(named) { return :wait(:unfit_to_lead(named, :behind)) }
-  if @handoffs.are_used_up(named) { return :wait(:not_taken_over(named)) }
-  if @rest_ends_at() is some(until) { return :wait(:resting(until)) }
-  :hand_over(named)
+// Whether the leader has no vote, or would lose it in the next configuration. So one that the goal
+// leaves out stays until the joint stage, in which any of the new voters can be elected.
+fn Coordinator.is_departing(self, goal: Goal) -> Bool {
+  not @configuration.lasting_voters(goal).has(@leader)
 }
 
 // What has to end before another step can start, if anything does.
@@ -284,80 +210,4 @@ pub spec fn Coordinator.has_finished_the_change(self, goal: Goal) -> Bool {
     and is_at(@configuration, goal)
     and goal.voters.has(@leader)
     and @configuration.has_quorum(@ready())
-}
-
-// All that's left is for this other member to lead.
-pub spec fn Coordinator.is_to_make_way_for(self, named: Str, goal: Goal) -> Bool {
-  @has_finished_the_change(goal) and named != @leader
-}
-
-pub spec fn Coordinator.keeps_its_vote(self, id: Str, next: Configuration) -> Bool {
-  @configuration.is_voter(id) and next.is_voter(id)
-}
-
-// The members that are healthy and caught up are a quorum both now and in this configuration, and
-// include everyone that it gives a vote.
-pub spec fn Coordinator.is_ready_for(self, next: Configuration) -> Bool {
-  @configuration.has_quorum(@ready())
-    and next.has_quorum(@ready())
-    and every id in next.voters { @configuration.is_voter(id) or @ready().has(id) }
-}
-
-// Every voter, and every learner that's to become one, is healthy and caught up.
-pub spec fn Coordinator.voters_are_ready(self, goal: Goal) -> Bool {
-  every id: Id {
-    if @configuration.is_voter(id) or @is_due_a_vote(id, goal) {
-      @healthy.has(id) and @is_caught_up(id)
-    }
-  }
-}
-
-// What a reason says is so, and it only names members that have a vote or are due one.
-pub spec fn Coordinator.bears_out(self, reason: Reason, goal: Goal) -> Bool {
-  match reason {
-    :new_leader => @commit_index < @term_start
-    :uncommitted_change => @state is :proposed(_, _) or @commit_index < @configured_at
-    :handing_over(id) => @is_handing_over_to(id)
-    :unexpected_change(index) => @stopped_at == index
-    :no_quorum(voters, unhealthy) => (is_a_set_of(voters, @configuration)
-        or identical(voters, goal.voters))
-      and lacks_majority(voters, unhealthy, @healthy)
-    :unhealthy_learners(ids) => ids.size > 0
-      and every id in ids { @is_due_a_vote(id, goal) and not @healthy.has(id) }
-    :catching_up(ids) => ids.size > 0 and every id in ids {
-      (@configuration.is_voter(id) or @is_due_a_vote(id, goal))
-        and @healthy.has(id)
-        and not @is_caught_up(id)
-    }
-    :not_steady(ids, until) => @is_when_all_are_steady(ids, until)
-      and (every id: Id {
-        ids.has(id) == (@is_due_a_vote(id, goal) and not @is_steady(id))
-      })
-      and every id in ids { @ready().has(id) }
-    :resting(until) => @is_resting()
-      and @timing is some(timing)
-      and until == @handoffs.failed_at + timing.rest_after(@handoffs.failures)
-    :overdue(learners) => learners.size > 0
-      and (every id: Id { learners.has(id) == @is_overdue(id, goal) })
-      and every id, standing in learners { @has_standing(id, standing) }
-    :unfit_to_lead(id, :unhealthy) => goal.leader == id and not @healthy.has(id)
-    :unfit_to_lead(id, :behind) => goal.leader == id and @healthy.has(id) and not @is_caught_up(id)
-    :not_taken_over(id) => goal.leader == id and @ready().has(id) and @handoffs_to(id) == 3
-  }
-}
-
-// Naming a leader never holds up or alters a change of members. It only decides who succeeds a
-// departing leader, and what comes in place of `:done`.
-pub proof fn a_name_holds_up_no_change(coordinator: Coordinator, unnamed: Goal, named: Goal) {
-  require unnamed.leader is none
-  require identical(named.voters, unnamed.voters), identical(named.learners, unnamed.learners)
-  claim if coordinator.plan(unnamed) returns before and coordinator.plan(named) returns after {
-    match before {
-      :propose(_) | :give_up(_) | :wait(_) => identical(after, before)
-      :hand_over(_) => after is :hand_over(_)
-      :done => after is :done
-        | :hand_over(_)
-        | :wait(:unfit_to_lead(_, _) | :not_taken_over(_) | :resting(_))
-    }
-  }
 }
