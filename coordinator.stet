@@ -10,12 +10,13 @@ import ./waiting { Reason, Standing, is_a_set_of, lacks_majority, obstacle }
 
 const default_max_lag = 100
 
-// The step that's under way, if any.
-type State =
-  | idle
+// The step that's under way, if any. A stop doesn't change it, so whether another step may start
+// depends on `stopped_at` too.
+type UnderWay =
+  | nothing
   // `after` was the commit index when this was proposed, so its entry has to be a later one.
-  | proposed(Configuration, after: Index)
-  | handing_over(Id, since: Time)
+  | proposal(Configuration, after: Index)
+  | handoff(Id, since: Time)
 
 // A leader makes one of these when it's elected, and drops it when it steps down. It can't be
 // copied, since each copy would allow a change of its own.
@@ -30,7 +31,7 @@ pub unique type Coordinator {
   healthy: Set<Id>,
   progress: Map<Id, Index>,
   handoffs: Handoffs,
-  state: State,
+  under_way: UnderWay,
   // The entry of the unexpected configuration that stopped the coordinator, if one has.
   internal readonly stopped_at: Index?,
   // Without timing, the fields after this one aren't used.
@@ -40,18 +41,18 @@ pub unique type Coordinator {
   // When each member was last reported healthy.
   heard_at: Map<Id, Time>,
   // When each learner's time without a break began. For one that isn't here, it begins now at best.
-  unbroken_since: Map<Id, Time>,
+  unbroken: Map<Id, Time>,
   // The learners that were due a vote at the last asking, and when their patience started.
   due_since: Map<Id, Time>,
 }
   claim @term_start >= 1
-  claim if @state is :proposed(_, after) { after >= @configured_at }
+  claim if @under_way is :proposal(_, after) { after >= @configured_at }
   claim every id: Id {
-    if @unbroken_since.get(id) is some(since) {
+    if @unbroken.get(id) is some(since) {
       since <= @now and @healthy.has(id) and @configuration.learners.has(id)
     }
   }
-  claim if @state is :handing_over(_, _) { not @is_resting() }
+  claim if @under_way is :handoff(_, _) { not @is_resting() }
   // Rests take time, so giving up can't make the count of failures overflow.
   claim if @timing is not none {
     4 * (@handoffs.failures - 3) <= @handoffs.failed_at - Int.min_value()
@@ -65,7 +66,7 @@ pub unique type Coordinator {
   claim every method except [report_health] { identical(@heard_at, old @heard_at) }
   claim every method except [report_health, report_time] { identical(@healthy, old @healthy) }
   claim every method except [report_health, report_time, report_committed] {
-    identical(@unbroken_since, old @unbroken_since)
+    identical(@unbroken, old @unbroken)
   }
   claim every method except [next_step] { identical(@due_since, old @due_since) }
   claim every method except [next_step] {
@@ -82,15 +83,15 @@ pub unique type Coordinator {
   claim every method except [report_committed] { @stopped_at == old @stopped_at }
   // A proposal is pending until the log commits it or refuses it.
   claim every method except [report_committed, report_not_appended] {
-    if old @state is :proposed(_, _) { identical(@state, old @state) }
+    if old @under_way is :proposal(_, _) { identical(@under_way, old @under_way) }
   }
   // A handoff is under way until it fails or is given up, even if the coordinator stops.
   claim every method except [report_handoff_failed, next_step] {
-    if old @state is :handing_over(_, _) { identical(@state, old @state) }
+    if old @under_way is :handoff(_, _) { identical(@under_way, old @under_way) }
   }
   // No report starts a step.
   claim every method except [next_step] {
-    if old @state is :idle { @state is :idle }
+    if old @under_way is :nothing { @under_way is :nothing }
   }
   // Nothing restarts a coordinator that has stopped.
   claim every method {
@@ -110,7 +111,7 @@ pub fn Coordinator.new(
   require term_start >= 1
   claim result.leader == leader and result.term_start == term_start and result.max_lag == max_lag
   claim identical(result.configuration, old latest) and result.configured_at == latest_at
-  claim result.state is :idle and result.commit_index == 0 and result.progress.is_empty()
+  claim result.under_way is :nothing and result.commit_index == 0 and result.progress.is_empty()
   claim result.handoffs.last_failures.is_empty()
     and result.timing is none
     and not result.has_stopped()
@@ -129,12 +130,12 @@ pub fn Coordinator.new(
     healthy,
     progress: Map(),
     handoffs: Handoffs {},
-    state: :idle,
+    under_way: :nothing,
     stopped_at: none,
     timing: none,
     now: 0,
     heard_at: Map(),
-    unbroken_since: Map(),
+    unbroken: Map(),
     due_since: Map(),
   }
 }
@@ -179,7 +180,7 @@ pub fn Coordinator.report_time(edit self, now: Time) {
   // A learner has a break if it goes silent, or if it's behind as the time moves on.
   claim if moves_on {
     every id: Id {
-      @last_break(id) == if @is_ready_learner(id) { (old self).last_break(id) } else { now }
+      @unbroken_since(id) == if @is_ready_learner(id) { (old self).unbroken_since(id) } else { now }
     }
   }
 
@@ -190,8 +191,8 @@ pub fn Coordinator.report_time(edit self, now: Time) {
     id == @leader or (@heard_at.get(id) is some(at) and now < end_of(at, timing.silence))
   })
 
-  unbroken = @configuration.learners.filter(id => healthy.has(id) and @is_caught_up(id))
-  @unbroken_since = start_times(unbroken, @unbroken_since, @now)
+  ready_learners = @configuration.learners.filter(id => healthy.has(id) and @is_caught_up(id))
+  @unbroken = start_times(ready_learners, @unbroken, @now)
   @healthy = healthy
   @now = now
 }
@@ -212,8 +213,8 @@ pub fn Coordinator.report_health(edit self, id: Str, is_healthy: Bool) {
 
   // Being unhealthy is a break, however brief.
   claim every other: Id {
-    @last_break(other)
-      == if other == id and not is_healthy { @now } else { (old self).last_break(other) }
+    @unbroken_since(other)
+      == if other == id and not is_healthy { @now } else { (old self).unbroken_since(other) }
   }
 
   if is_healthy {
@@ -221,7 +222,7 @@ pub fn Coordinator.report_health(edit self, id: Str, is_healthy: Bool) {
     if @timing is not none { @heard_at[id] = @now }
   } else {
     @healthy.swap_remove(id)
-    @unbroken_since.swap_remove(id)
+    @unbroken.swap_remove(id)
   }
 }
 
@@ -250,13 +251,13 @@ pub fn Coordinator.report_committed(edit self, take committed: Configuration, in
 
   // The configuration only ever changes to the one that was proposed.
   claim if is_awaited {
-    @configuration == old committed and @configured_at == index and @state is :idle
+    @configuration == old committed and @configured_at == index and @under_way is :nothing
   } else {
     identical(@configuration, old @configuration) and @configured_at == old @configured_at
   }
 
   // Replaying the log changes nothing, even if an old entry equals the pending proposal.
-  claim if is_known or not is_awaited { identical(@state, old @state) }
+  claim if is_known or not is_awaited { identical(@under_way, old @under_way) }
 
   // Any other configuration stops the coordinator, whatever step is under way.
   claim if is_known or is_awaited or (old self).has_stopped() {
@@ -269,19 +270,19 @@ pub fn Coordinator.report_committed(edit self, take committed: Configuration, in
 
   // A learner that stays one keeps its time without a break.
   claim every id: Id {
-    @last_break(id)
-      == if @configuration.learners.has(id) { (old self).last_break(id) } else { @now }
+    @unbroken_since(id)
+      == if @configuration.learners.has(id) { (old self).unbroken_since(id) } else { @now }
   }
 
   @report_commit_index(index)
   if index < @configured_at or @stopped_at is not none { return }
   if index == @configured_at and committed == @configuration { return }
 
-  if @state is :proposed(proposal, after) and committed == proposal and index > after {
-    @unbroken_since.retain((id, _) => committed.learners.has(id))
+  if @under_way is :proposal(proposal, after) and committed == proposal and index > after {
+    @unbroken.retain((id, _) => committed.learners.has(id))
     @configuration = committed
     @configured_at = index
-    @state = :idle
+    @under_way = :nothing
   } else {
     // Any further step would start from a configuration that may no longer be the group's.
     @stopped_at = index
@@ -291,9 +292,13 @@ pub fn Coordinator.report_committed(edit self, take committed: Configuration, in
 // Reports that the log refused the last proposal, so that it can be made again. Never call this for
 // one that's only slow to commit, since it's still in the log.
 pub fn Coordinator.report_not_appended(edit self) {
-  claim if old @state is :proposed(_, _) { @state is :idle } else { identical(@state, old @state) }
+  claim if old @under_way is :proposal(_, _) {
+    @under_way is :nothing
+  } else {
+    identical(@under_way, old @under_way)
+  }
 
-  if @state is :proposed(_, _) { @state = :idle }
+  if @under_way is :proposal(_, _) { @under_way = :nothing }
 }
 
 // Whether a member is close enough to the leader to be relied on for a vote. It has to have the
@@ -326,7 +331,7 @@ pub spec fn Coordinator.already_knows(self, committed: Configuration, index: Ind
 // This is the pending proposal, at an entry that could be its own.
 pub spec fn Coordinator.awaits(self, committed: Configuration, index: Index) -> Bool {
   not @has_stopped()
-    and @state is :proposed(proposal, after)
+    and @under_way is :proposal(proposal, after)
     and committed == proposal
     and index > after
 }
@@ -335,7 +340,7 @@ pub spec fn Coordinator.has_stopped(self) -> Bool { @stopped_at is not none }
 
 // The coordinator is waiting for this proposal to commit, at an entry after this one.
 pub spec fn Coordinator.is_proposing(self, proposal: Configuration, index: Index) -> Bool {
-  @state is :proposed(pending, after) and identical(pending, proposal) and after == index
+  @under_way is :proposal(pending, after) and identical(pending, proposal) and after == index
 }
 
 // The member isn't the leader, and hasn't been reported healthy within the silence before a time.

@@ -66,9 +66,9 @@ internal fn Configuration.next_toward(self, goal: Goal) -> Configuration? {
     }
   }
 
-  if @is_joint() { return settled(@lasting_voters(goal), goal) }
+  if @is_joint() { return with_others_as_learners(@lasting_voters(goal), goal) }
 
-  with_learners = settled(@voters, goal)
+  with_learners = with_others_as_learners(@voters, goal)
   if with_learners.learners != @learners { return with_learners }
   if @voters == goal.voters { return none }
 
@@ -87,7 +87,7 @@ internal fn Configuration.lasting_voters(self, goal: Goal) -> read Set<Id> {
 }
 
 // A configuration of these voters, in which the rest of the goal's members are learners.
-fn settled(voters: Set<Id>, goal: Goal) -> Configuration {
+fn with_others_as_learners(voters: Set<Id>, goal: Goal) -> Configuration {
   require not voters.is_empty()
 
   learners = goal.voters.union(goal.learners).difference(voters)

@@ -113,9 +113,14 @@ internal proof fn Coordinator.waiting_rules(self, goal: Goal, step: Step) {
   @overdue_newcomers_are_overdue(goal)
 }
 
-// Naming a leader never holds up or alters a change of members. It only decides who succeeds a
-// departing leader, and what comes in place of `:done`.
-pub proof fn a_name_holds_up_no_change(coordinator: Coordinator, unnamed: Goal, named: Goal) {
+// At any one asking, naming a leader only decides who succeeds a departing leader, and what comes
+// in place of `:done`. A handoff that it causes, and the rest after that, can still delay later
+// steps.
+pub proof fn what_a_name_changes_at_one_asking(
+  coordinator: Coordinator,
+  unnamed: Goal,
+  named: Goal,
+) {
   require unnamed.leader is none
   require identical(named.voters, unnamed.voters), identical(named.learners, unnamed.learners)
   claim if coordinator.plan(unnamed) returns before and coordinator.plan(named) returns after {
@@ -193,7 +198,7 @@ pub spec fn Coordinator.voters_are_ready(self, goal: Goal) -> Bool {
 pub spec fn Coordinator.bears_out(self, reason: Reason, goal: Goal) -> Bool {
   match reason {
     :new_leader => @commit_index < @term_start
-    :uncommitted_change => @state is :proposed(_, _) or @commit_index < @configured_at
+    :uncommitted_change => @under_way is :proposal(_, _) or @commit_index < @configured_at
     :handing_over(id) => @is_handing_over_to(id)
     :unexpected_change(index) => @stopped_at == index
     :no_quorum(voters, unhealthy) => (is_a_set_of(voters, @configuration)

@@ -64,21 +64,21 @@ fn Handoffs.are_used_up(self, id: Str) -> Bool {
 // Reports that the leader has given up on a handoff, usually after an election timeout. The next
 // one goes to another member, if there's one that's fit for it. With timing, a rest comes first.
 pub fn Coordinator.report_handoff_failed(edit self) {
-  claim if old @state is :handing_over(_, _) {
-    @state is :idle
+  claim if old @under_way is :handoff(_, _) {
+    @under_way is :nothing
   } else {
-    identical(@state, old @state)
+    identical(@under_way, old @under_way)
   }
 
-  claim if old @state is :handing_over(id, _) {
+  claim if old @under_way is :handoff(id, _) {
     @has_one_more_failure(old self, id)
   } else {
     identical(self, old self)
   }
 
-  :handing_over(id, _) = @state else return
+  :handoff(id, _) = @under_way else return
   @handoffs.record_failure(id, @now)
-  @state = :idle
+  @under_way = :nothing
 }
 
 // The best member to succeed a departing leader, of those that are ready and keep their votes. They
@@ -115,7 +115,7 @@ fn Coordinator.obstacle_to_leading(self, named: Str) -> Reason? {
 // The successor, if the handoff has lasted its limit or the coordinator has stopped.
 fn Coordinator.successor_to_give_up(self) -> Id? {
   timing = try @timing
-  :handing_over(id, since) = @state else return none
+  :handoff(id, since) = @under_way else return none
   if @stopped_at is not none or @now >= end_of(since, timing.handoff_limit) { id } else { none }
 }
 
@@ -147,12 +147,14 @@ pub spec fn Coordinator.is_better_successor(self, a: Str, b: Str, goal: Goal) ->
   if a_holds != b_holds { a_holds > b_holds } else { a < b }
 }
 
+internal spec fn Coordinator.is_handing_over(self) -> Bool { @under_way is :handoff(_, _) }
+
 pub spec fn Coordinator.is_handing_over_to(self, id: Str) -> Bool {
-  @state is :handing_over(successor, _) and successor == id
+  @under_way is :handoff(successor, _) and successor == id
 }
 
 pub spec fn Coordinator.is_handing_over_since(self, id: Str, time: Time) -> Bool {
-  @state is :handing_over(successor, since) and successor == id and since == time
+  @under_way is :handoff(successor, since) and successor == id and since == time
 }
 
 // The number of the last handoff to this member that failed, or 0 if none has.
@@ -180,7 +182,7 @@ pub spec fn Coordinator.has_the_same_failures(self, before: Coordinator) -> Bool
 
 pub spec fn Coordinator.is_to_give_up(self) -> Bool {
   @timing is some(timing)
-    and @state is :handing_over(_, since)
+    and @under_way is :handoff(_, since)
     and (@has_stopped() or @now - since >= timing.handoff_limit)
 }
 
@@ -190,15 +192,20 @@ pub spec fn Coordinator.is_resting(self) -> Bool {
     and @now - @handoffs.failed_at < timing.rest_after(@handoffs.failures)
 }
 
-// Whether a handoff is under way, when the last one failed, and the rest after it, or 0 if none
-// has.
-pub spec fn Coordinator.has_handoffs(self, is_under_way: Bool, failed_at: Time, rest: Int) -> Bool {
-  (@state is :handing_over(_, _)) == is_under_way
-    and failed_at <= @now
+// The coordinator has timing, and its latest rest has this start and length. If no handoff has
+// failed, the length is 0, and the start is any time up to now.
+internal spec fn Coordinator.latest_rest_is(self, start: Time, length: Int) -> Bool {
+  start <= @now
     and @timing is some(timing)
     and if @handoffs.failures == 0 {
-      rest == 0
+      length == 0
     } else {
-      failed_at == @handoffs.failed_at and rest == timing.rest_after(@handoffs.failures)
+      start == @handoffs.failed_at and length == timing.rest_after(@handoffs.failures)
     }
+}
+
+// Compares the coordinator with a caller's own record of whether a handoff is under way, when the
+// last one failed, and the length of the rest after it. This is kept for users' claims.
+pub spec fn Coordinator.has_handoffs(self, is_under_way: Bool, failed_at: Time, rest: Int) -> Bool {
+  @is_handing_over() == is_under_way and @latest_rest_is(start: failed_at, length: rest)
 }

@@ -13,8 +13,8 @@ fn start_times(ids: Set<Id>, earlier: Map<Id, Time>, now: Time) -> Map<Id, Time>
   starts
 }
 
-// The time from which a learner's steady time counts.
-internal fn Coordinator.last_break(self, id: Str) -> Time { @unbroken_since.get(id) else @now }
+// Since when a learner has had no break. Its steady time counts from then.
+internal fn Coordinator.unbroken_since(self, id: Str) -> Time { @unbroken.get(id) else @now }
 
 // When a learner's patience started. If it hasn't, that's at this asking.
 fn Coordinator.patience_start(self, id: Str) -> Time { @due_since.get(id) else @now }
@@ -26,7 +26,7 @@ fn Coordinator.patience_starts(self, goal: Goal) -> Map<Id, Time> {
 
 // When a learner will be steady, if it has no further break.
 fn Coordinator.steady_at(self, id: Str, timing: Timing) -> Deadline {
-  end_of(@last_break(id), timing.steady_time)
+  end_of(@unbroken_since(id), timing.steady_time)
 }
 
 // The members that the next configuration gives a vote, and that aren't steady.
@@ -76,7 +76,7 @@ fn Coordinator.standing(self, id: Str) -> Standing {
   Standing {
     is_healthy,
     entries_behind: max(@commit_index - held, 0),
-    unbroken_since: if is_healthy and @is_caught_up(id) { @last_break(id) } else { none },
+    unbroken_since: if is_healthy and @is_caught_up(id) { @unbroken_since(id) } else { none },
   }
 }
 
@@ -90,7 +90,7 @@ pub spec fn Coordinator.is_ready_learner(self, id: Str) -> Bool {
 
 // The whole steady time has passed since the learner's last break, or there's no timing.
 pub spec fn Coordinator.has_had_its_steady_time(self, id: Str) -> Bool {
-  if @timing is some(timing) { @now - @last_break(id) >= timing.steady_time } else { true }
+  if @timing is some(timing) { @now - @unbroken_since(id) >= timing.steady_time } else { true }
 }
 
 pub spec fn Coordinator.is_steady(self, id: Str) -> Bool {
@@ -104,8 +104,8 @@ pub spec fn Coordinator.is_unsteady_newcomer(self, id: Str, next: Configuration)
 // Without a further break, the last of these learners becomes steady at exactly this time.
 pub spec fn Coordinator.is_when_all_are_steady(self, ids: Set<Id>, until: Deadline) -> Bool {
   @timing is some(timing)
-    and (every id in ids { @last_break(id) + timing.steady_time <= until })
-    and any id in ids { @last_break(id) + timing.steady_time == until }
+    and (every id in ids { @unbroken_since(id) + timing.steady_time <= until })
+    and any id in ids { @unbroken_since(id) + timing.steady_time == until }
 }
 
 // The learner's patience is over, the joint stage is next, and it isn't steady.
@@ -124,7 +124,7 @@ pub spec fn Coordinator.has_standing(self, id: Str, standing: Standing) -> Bool 
   standing.is_healthy == @healthy.has(id)
     and standing.entries_behind == max(@commit_index - (@progress.get(id) else 0), 0)
     and standing.unbroken_since
-      == if @healthy.has(id) and @is_caught_up(id) { some(@last_break(id)) } else { none }
+      == if @healthy.has(id) and @is_caught_up(id) { some(@unbroken_since(id)) } else { none }
 }
 
 // The learner is unhealthy, lacks committed entries, or had a break within the steady time.

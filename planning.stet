@@ -40,11 +40,11 @@ pub fn Coordinator.next_step(edit self, goal: Goal) -> Step {
   claim if result is not :wait(_) | :give_up(_) { (old self).is_settled() }
   claim if result is :propose(next) { @is_proposing(next, @commit_index) }
   claim if result is :hand_over(id) { @is_handing_over_since(id, @now) }
-  claim if result is :wait(_) | :done { identical(@state, old @state) }
+  claim if result is :wait(_) | :done { identical(@under_way, old @under_way) }
 
   // Giving up counts as the handoff's failure, and no other step does.
   claim if result is :give_up(id) {
-    @state is :idle and @has_one_more_failure(old self, id)
+    @under_way is :nothing and @has_one_more_failure(old self, id)
   } else {
     @has_the_same_failures(old self)
   }
@@ -119,8 +119,8 @@ pub fn Coordinator.next_step(edit self, goal: Goal) -> Step {
   if @timing is not none { @due_since = @patience_starts(goal) }
 
   match step {
-    :propose(next) => @state = :proposed(next, after: @commit_index)
-    :hand_over(id) => @state = :handing_over(id, since: @now)
+    :propose(next) => @under_way = :proposal(next, after: @commit_index)
+    :hand_over(id) => @under_way = :handoff(id, since: @now)
     :give_up(_) => @report_handoff_failed()
     :wait(_) | :done => {}
   }
@@ -186,12 +186,12 @@ fn Coordinator.unfinished_business(self) -> Reason? {
   claim (result is none) == @is_settled()
 
   if @stopped_at is some(index) { return :unexpected_change(index) }
-  match @state {
-    :proposed(_, _) => :uncommitted_change
-    :handing_over(id, _) => :handing_over(id)
-    :idle if @commit_index < @term_start => :new_leader
-    :idle if @commit_index < @configured_at => :uncommitted_change
-    :idle => none
+  match @under_way {
+    :proposal(_, _) => :uncommitted_change
+    :handoff(id, _) => :handing_over(id)
+    :nothing if @commit_index < @term_start => :new_leader
+    :nothing if @commit_index < @configured_at => :uncommitted_change
+    :nothing => none
   }
 }
 
@@ -199,7 +199,7 @@ fn Coordinator.unfinished_business(self) -> Reason? {
 // leader's are both committed.
 pub spec fn Coordinator.is_settled(self) -> Bool {
   not @has_stopped()
-    and @state is :idle
+    and @under_way is :nothing
     and @commit_index >= @configured_at
     and @commit_index >= @term_start
 }

@@ -170,7 +170,7 @@ pub fn can_get_a_vote_too_soon(
       and coordinator.timing == timing
       and coordinator.now == now
     invariant id == leader or coordinator.is_healthy_until(id, healthy_until)
-    invariant id == leader or coordinator.last_break(id) == last_fault
+    invariant id == leader or coordinator.unbroken_since(id) == last_fault
 
     was_learner = coordinator.configuration.learners.has(id)
     match call {
@@ -218,7 +218,8 @@ pub fn can_hand_over_during_a_rest(
   var now = start, is_handing_over = false, rest: i128 = 0, failed_at = start
   for call in calls {
     invariant coordinator.timing == timing and coordinator.now == now
-    invariant coordinator.has_handoffs(is_handing_over, failed_at, rest)
+    invariant coordinator.is_handing_over() == is_handing_over
+    invariant coordinator.latest_rest_is(start: failed_at, length: rest)
 
     if call is :time(time) { now = max(now, time) }
     step = make(edit coordinator, call)

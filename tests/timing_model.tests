@@ -95,7 +95,8 @@ fn Model.fail_handoff(edit self) {
   @rest_ends_at = @now + @rest
 }
 
-fn Model.step_without_timing(self, goal: Goal, if_all_were_ready: Bool = false) -> Step {
+// The step of a new coordinator that has no timing, toward the same members with nobody named.
+fn Model.step_for_members(self, goal: Goal, if_all_were_ready: Bool = false) -> Step {
   var untimed = Coordinator("a", @configuration, @configured_at, term_start: 1, max_lag)
   untimed.report_commit_index(@commit_index)
   for id in names {
@@ -103,7 +104,12 @@ fn Model.step_without_timing(self, goal: Goal, if_all_were_ready: Bool = false) 
     untimed.report_progress(id, if if_all_were_ready { @commit_index } else { @held(id) })
   }
 
-  step = untimed.next_step(Goal(goal.voters.keys(), goal.learners.keys()))
+  untimed.next_step(Goal(goal.voters.keys(), goal.learners.keys()))
+}
+
+// That step, with the model's own rules for what a named leader puts in place of done.
+fn Model.step_with_name(self, goal: Goal) -> Step {
+  step = @step_for_members(goal)
   named = goal.leader else return step
   if step is not :done or named == "a" { return step }
   if @is_healthy(named) and @is_caught_up(named) {
@@ -129,9 +135,9 @@ fn Model.next_step(edit self, goal: Goal) -> Step {
     }
   }
 
-  step = @step_without_timing(goal)
+  step = @step_with_name(goal)
   if step is :hand_over(_) and @now < @rest_ends_at { return :wait(:resting(@rest_ends_at)) }
-  :propose(next) = @step_without_timing(goal, if_all_were_ready: true) else return step
+  :propose(next) = @step_for_members(goal, if_all_were_ready: true) else return step
   if not next.is_joint() { return step }
 
   unsteady = due.keys().filter(id => not @is_steady(id))
