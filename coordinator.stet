@@ -53,7 +53,9 @@ pub unique type Coordinator {
     }
   }
   claim if @under_way is :handoff(_, _) { not @is_resting() }
-  // Rests take time, so giving up can't make the count of failures overflow.
+  // Giving up can't make the count of failures overflow. Each failure after the first 3 follows a
+  // rest that has doubled at least twice, and so took at least 4 ms. The clock has 2^64 ms, which
+  // leaves room for about 2^62 of them.
   claim if @timing is not none {
     4 * (@handoffs.failures - 3) <= @handoffs.failed_at - Int.min_value()
   }
@@ -256,8 +258,9 @@ pub fn Coordinator.report_committed(edit self, take committed: Configuration, in
     identical(@configuration, old @configuration) and @configured_at == old @configured_at
   }
 
-  // Replaying the log changes nothing, even if an old entry equals the pending proposal.
-  claim if is_known or not is_awaited { identical(@under_way, old @under_way) }
+  // Only the awaited entry ends a step. A replayed one doesn't, even if it equals the pending
+  // proposal, and nor does one that stops the coordinator.
+  claim if not is_awaited { identical(@under_way, old @under_way) }
 
   // Any other configuration stops the coordinator, whatever step is under way.
   claim if is_known or is_awaited or (old self).has_stopped() {

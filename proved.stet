@@ -44,11 +44,6 @@ fn make(edit coordinator: Coordinator, call: Call) -> Step? {
   none
 }
 
-// Makes a call, and returns whether it was answered with anything but a wait.
-fn gets_a_step(edit coordinator: Coordinator, call: Call) -> Bool {
-  make(edit coordinator, call) is some(step) and step is not :wait(_)
-}
-
 // Whatever else happens after a proposal, there's no further step until it's reported refused, or
 // committed at an entry that hadn't committed when it was made.
 pub fn can_overtake_a_change(edit coordinator: Coordinator, goal: Goal, calls: [Call]) -> Bool {
@@ -64,42 +59,25 @@ pub fn can_overtake_a_change(edit coordinator: Coordinator, goal: Goal, calls: [
       return false
     }
 
-    if gets_a_step(edit coordinator, call) { return true }
-  }
-
-  false
-}
-
-// Whatever else happens after a handoff begins, there's no further step until it's reported failed,
-// except that with timing it's given up once it has lasted the limit or the coordinator has
-// stopped.
-pub fn can_overtake_a_handoff(edit coordinator: Coordinator, goal: Goal, calls: [Call]) -> Bool {
-  claim not result
-
-  began_at = coordinator.now
-  :hand_over(successor) = coordinator.next_step(goal) else return false
-  for call in calls {
-    invariant coordinator.is_handing_over_since(successor, began_at)
-
-    if call is :handoff_failed { return false }
     step = make(edit coordinator, call) else continue
-    if step is :give_up(id) and id == successor and coordinator.timing is some(timing) {
-      return coordinator.stopped_at is none
-        and i128(coordinator.now) - began_at < timing.handoff_limit
-    }
-
     if step is not :wait(_) { return true }
   }
 
   false
 }
 
-// With timing, whatever happens after a handoff has stopped the writes, it isn't forgotten. Until
-// it's reported failed, every answer gives it up, or says that it's under way and within its limit.
-pub fn can_leave_writes_stopped(edit coordinator: Coordinator, goal: Goal, calls: [Call]) -> Bool {
+// Whatever else happens after a handoff begins, until it's reported failed, no step overtakes it
+// and it isn't forgotten. Without timing, every answer is a wait. With timing, it's given up as
+// soon as it has lasted the limit or the coordinator has stopped, and until then it's the reason to
+// wait.
+pub fn can_overtake_or_forget_a_handoff(
+  edit coordinator: Coordinator,
+  goal: Goal,
+  calls: [Call],
+) -> Bool {
   claim not result
 
-  timing = coordinator.timing else return false
+  timing = coordinator.timing
   began_at = coordinator.now
   :hand_over(successor) = coordinator.next_step(goal) else return false
   for call in calls {
@@ -108,9 +86,13 @@ pub fn can_leave_writes_stopped(edit coordinator: Coordinator, goal: Goal, calls
 
     if call is :handoff_failed { return false }
     step = make(edit coordinator, call) else continue
-    if step is :give_up(id) { return id != successor }
-    if step is not :wait(:handing_over(_)) { return true }
-    if i128(coordinator.now) - began_at >= timing.handoff_limit { return true }
+    if timing is some(settings) {
+      is_past_limit = i128(coordinator.now) - began_at >= settings.handoff_limit
+      if is_past_limit or coordinator.stopped_at is not none { return step != :give_up(successor) }
+      if step != :wait(:handing_over(successor)) { return true }
+    } else if step is not :wait(_) {
+      return true
+    }
   }
 
   false
