@@ -46,6 +46,7 @@ pub unique type Coordinator {
   due_since: Map<Id, Time>,
 }
   claim @term_start >= 1
+  claim 0 <= @handoffs.to_named <= max_handoffs_to_named
   claim if @under_way is :proposal(_, after) { after >= @configured_at }
   claim every id: Id {
     if @unbroken.get(id) is some(since) {

@@ -1,31 +1,21 @@
-// What's proved of the step that `plan` chooses, and so of the one that `next_step` returns. Each
-// lemma holds for any coordinator and any goal.
+// What's proved of the step that `plan` chooses, and so of the one that `next_step` returns.
 
 part of coordinator
 
-// When a change is proposed.
-internal proof fn Coordinator.proposal_rules(self, goal: Goal, step: Step) {
-  require identical(step, @plan(goal))
-
-  // A step needs a ready quorum and steady newcomers, and waits for nobody else.
-  claim (step is :propose(_))
+// This is `plan`, with its claims. They're on a function that `next_step` calls, and not in lemmas,
+// so that a user's own proofs can rely on them.
+fn Coordinator.guaranteed_plan(self, goal: Goal) -> Step {
+  // A proposal needs a ready quorum and steady newcomers, and waits for nobody else.
+  claim (result is :propose(_))
     == (@is_settled()
       and @configuration.next_toward(goal) is some(next)
       and @keeps_its_vote(@leader, next)
       and @is_ready_for(next)
       and every id in next.voters { @configuration.is_voter(id) or @has_had_its_steady_time(id) })
 
-  @quorums_follow_from_readiness(goal)
-  @overdue_newcomers_are_overdue(goal)
-}
-
-// When a handoff starts, who gets it, and when it's given up.
-internal proof fn Coordinator.handoff_rules(self, goal: Goal, step: Step) {
-  require identical(step, @plan(goal))
-
   // A rest only holds up a handoff, and is only the reason when nothing else does.
   claim if @configuration.next_toward(goal) returns next {
-    (step is :hand_over(_) | :wait(:resting(_)))
+    (result is :hand_over(_) | :wait(:resting(_)))
       == ((@is_settled()
           and not @keeps_its_vote(@leader, next else @configuration)
           and @is_ready_for(@configuration))
@@ -35,11 +25,11 @@ internal proof fn Coordinator.handoff_rules(self, goal: Goal, step: Step) {
           and @handoffs_to(named) < 3))
   }
 
-  claim if step is :hand_over(_) { not @is_resting() }
+  claim if result is :hand_over(_) { not @is_resting() }
 
   // A leader that keeps its vote only hands over to the goal's leader. For any other, none of the
   // fit members that keep their votes would be a better successor.
-  claim if step is :hand_over(id) and @configuration.next_toward(goal) returns next {
+  claim if result is :hand_over(id) and @configuration.next_toward(goal) returns next {
     if @keeps_its_vote(@leader, next else @configuration) {
       goal.leader == id
     } else {
@@ -53,64 +43,45 @@ internal proof fn Coordinator.handoff_rules(self, goal: Goal, step: Step) {
 
   // A handoff is given up as soon as it has lasted the limit or the coordinator has stopped,
   // whoever is healthy.
-  claim (step is :give_up(_)) == @is_to_give_up()
-  claim if step is :give_up(id) { @is_handing_over_to(id) }
-
-  @quorums_follow_from_readiness(goal)
-}
-
-// When the named leader is the reason to wait.
-internal proof fn Coordinator.named_leader_rules(self, goal: Goal, step: Step) {
-  require identical(step, @plan(goal))
+  claim (result is :give_up(_)) == @is_to_give_up()
+  claim if result is :give_up(id) { @is_handing_over_to(id) }
 
   // The goal's leader is only waited for once nothing else is left to do.
-  claim (step is :wait(:unfit_to_lead(_, _)))
+  claim (result is :wait(:unfit_to_lead(_, _)))
     == (goal.leader is some(named) and @is_to_make_way_for(named, goal) and not @ready().has(named))
 
   // After three handoffs to it, that's the reason in place of the next handoff or rest.
-  claim (step is :wait(:not_taken_over(_)))
+  claim (result is :wait(:not_taken_over(_)))
     == (goal.leader is some(named)
       and @is_to_make_way_for(named, goal)
       and @ready().has(named)
       and @handoffs_to(named) == 3)
 
-  @quorums_follow_from_readiness(goal)
-}
-
-// When a learner is called overdue.
-internal proof fn Coordinator.overdue_rules(self, goal: Goal, step: Step) {
-  require identical(step, @plan(goal))
-
   // An overdue learner comes before every other reason about members, but the voters' own majority.
-  claim (step is :wait(:overdue(_)))
+  claim (result is :wait(:overdue(_)))
     == (@is_settled()
       and @configuration.has_quorum(@healthy)
       and any id: Id { @is_overdue(id, goal) })
 
   // No overdue learner looks perfect. What's said of each shows why it has no vote.
-  claim if step is :wait(:overdue(learners)) {
+  claim if result is :wait(:overdue(learners)) {
     every _, standing in learners { @shows_a_fault(standing) }
   }
 
-  @overdue_newcomers_are_overdue(goal)
-}
-
-// What's true of any wait.
-internal proof fn Coordinator.waiting_rules(self, goal: Goal, step: Step) {
-  require identical(step, @plan(goal))
-
   // A group whose voters are in good shape is never kept waiting, whatever its read replicas do,
   // except to wait out a steady time or a rest, or for a named leader that hasn't taken over.
-  claim if @is_settled() and @voters_are_ready(goal) and step is :wait(reason) {
+  claim if @is_settled() and @voters_are_ready(goal) and result is :wait(reason) {
     reason is :not_taken_over(_)
       or (@timing is not none and reason is :not_steady(_, _) | :overdue(_) | :resting(_))
   }
 
-  claim if step is :wait(reason) { @bears_out(reason, goal) }
-  claim if @has_stopped() { step is :give_up(_) | :wait(:unexpected_change(_)) }
+  // Every reason is true, and a coordinator that has stopped gives no other.
+  claim if result is :wait(reason) { @bears_out(reason, goal) }
+  claim if @has_stopped() { result is :give_up(_) | :wait(:unexpected_change(_)) }
 
-  @quorums_follow_from_readiness(goal)
-  @overdue_newcomers_are_overdue(goal)
+  proof @quorums_follow_from_readiness(goal)
+  proof @overdue_newcomers_are_overdue(goal)
+  @plan(goal)
 }
 
 // At any one asking, naming a leader only decides who succeeds a departing leader, and what comes

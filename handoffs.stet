@@ -17,7 +17,6 @@ type Handoffs {
   to_named: Int = 0,
 }
   claim every id: Id { 0 <= (@last_failures.get(id) else 0) <= @failures }
-  claim 0 <= @to_named <= max_handoffs_to_named
 
 // A failure sends its successor to the back of the line, and with timing starts the next rest. It
 // does nothing to a named leader's limit, which counts handoffs as they start.
@@ -46,8 +45,6 @@ fn Handoffs.end_of_rest(self, timing: Timing) -> Deadline? {
 // Records the leader that an asking's goal names, and whether it's answered with a handoff in place
 // of `:done`. Any change of name starts the count again.
 fn Handoffs.record_asking(edit self, named: Id?, is_in_place_of_done: Bool) {
-  proved require if is_in_place_of_done { named is some(id) and not @are_used_up(id) }
-
   if @named != named {
     @named = named
     @to_named = 0

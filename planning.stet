@@ -34,7 +34,7 @@ pub fn Coordinator.next_step(edit self, goal: Goal) -> Step {
   claim never panics
 
   // So all that guarantees.stet claims of `plan` is true of this function too.
-  claim identical(result, (old self).plan(goal))
+  claim identical(result, (old self).guaranteed_plan(goal))
 
   // One step at a time.
   claim if result is not :wait(_) | :give_up(_) { (old self).is_settled() }
@@ -111,7 +111,7 @@ pub fn Coordinator.next_step(edit self, goal: Goal) -> Step {
       }
   }
 
-  step = @plan(goal)
+  step = @guaranteed_plan(goal)
 
   // A leader that isn't departing only hands over once it has finished the change.
   is_in_place_of_done = step is :hand_over(_) and not @is_departing(goal)
@@ -130,9 +130,6 @@ pub fn Coordinator.next_step(edit self, goal: Goal) -> Step {
 
 // Chooses the next step, and changes nothing. The first of these that applies decides.
 fn Coordinator.plan(self, goal: Goal) -> Step {
-  claim never panics
-  claim terminates
-
   if @successor_to_give_up() is some(id) { return :give_up(id) }
   if @unfinished_business() is some(reason) { return :wait(reason) }
 
