@@ -22,6 +22,7 @@ Names and reports:
 - Names are compared byte for byte. A fault in a goal's lists is reported before a leader that isn't one of its voters.
 - The leader always counts as caught up. If it's reported unhealthy, it doesn't count toward a quorum.
 - A member's latest progress report counts, even if it's lower, and one that has had none is behind by the whole commit index. The commit index never goes back.
+- Without timing, reporting the time does nothing.
 - A proposal counts as committed when an equal configuration is reported at any entry beyond the commit index that it was made at. Any other report of an entry after the current configuration's stops the coordinator, even if it equals the proposal or the current configuration.
 
 Changes:
@@ -32,11 +33,13 @@ Handoffs:
 - A leader that has no vote in its own configuration hands over before anything else. Even if the goal's members are committed, it doesn't wait for the named leader, and its successor does.
 - A departing leader chooses among the healthy, caught-up members that have a vote and keep it in the next configuration. They take turns, and so does a named leader among them. Those that haven't been tried come first: the named leader, then one that the goal keeps as a voter, then the one with the longest log, then the first by name. After them comes the one whose last handoff failed longest ago.
 - A handoff lasts until it's reported failed or given up, even if the successor is reported unhealthy, or the goal names another leader or none.
-- A handoff in place of done is counted when it starts. So if the count starts again while one is under way, that one isn't among the next three.
+- A handoff in place of done is counted when it starts, and the count starts again at any asking that doesn't name that member, whatever its answer. So one that's under way then isn't among the next three. A departing leader's handoffs have no limit on their number, and don't count.
 
 With timing on:
-- A learner's steady time starts again if it stops being a learner, however briefly, or is only reported healthy again exactly as its silence ends.
-- A learner isn't steady at a moment when it's behind, so if its patience is over, a step that's asked for between the commit index and its progress calls it overdue. It loses none of its steady time.
-- Every asking starts or forgets a learner's patience, even one that's answered with a wait.
-- The joint stage isn't next while a learner has yet to be added or dropped, or while the leader has no vote, so nobody is overdue then. A new leader, an uncommitted change, a handoff and a stop are all reported before an overdue learner.
-- A rest starts when the handoff is reported failed or `:give_up` is returned, and not when the limit passed. It lasts even if the named leader changes. If that member is unhealthy or behind during a rest, that's the reason, and not the rest.
+- Everything happens at the latest time reported, and a span is over once exactly its length has passed. A setting has no upper limit, so the `until` in a reason is an `i128`.
+- A silent member is unhealthy for every purpose until it's reported healthy again. Progress reports don't renew its health.
+- Steady time counts while a member is a learner in the configuration that the coordinator was given or last saw committed, whatever the goal. It starts again if the member is unhealthy or no learner, however briefly, as when it's only reported healthy again exactly as its silence ends.
+- Being behind is a break only if the time moves on meanwhile, so the commit index may be reported before progress. But a learner isn't steady at such a moment, so if its patience is over, a step that's asked for between the two calls it overdue.
+- A learner's patience starts at the first asking while it's due a vote, and is forgotten at any asking while it isn't, even one that's answered with a wait.
+- The joint stage isn't next while a learner has yet to be added or dropped, or while the leader has no vote, so nobody is overdue then. Only a new leader, an uncommitted change, a handoff, a stop and the present voters' lack of a healthy majority are reported before an overdue learner.
+- A rest starts when the handoff is reported failed or `:give_up` is returned, and not when the limit passed. It lasts even if the named leader changes, and holds up no step but a handoff. If that member is unhealthy or behind during a rest, that's the reason, and not the rest.
