@@ -94,7 +94,8 @@ pub proof fn what_a_name_changes_at_one_asking(
 ) {
   require unnamed.leader is none
   require identical(named.voters, unnamed.voters), identical(named.learners, unnamed.learners)
-  claim if coordinator.plan(unnamed) returns before and coordinator.plan(named) returns after {
+  claim if coordinator.guaranteed_plan(unnamed) returns before
+      and coordinator.guaranteed_plan(named) returns after {
     match before {
       :propose(_) | :give_up(_) | :wait(_) => identical(after, before)
       :hand_over(_) => after is :hand_over(_)
