@@ -116,8 +116,11 @@ proof fn Coordinator.quorums_follow_from_readiness(self, goal: Goal) {
   claim if @voters_are_ready(goal) { @configuration.has_quorum(@ready()) }
   claim if @voters_are_ready(goal) { next.has_quorum(@ready()) }
 
+  // Every ready member is healthy, and a quorum is still one when others join it.
   more_is_a_quorum(@configuration, @ready(), @healthy)
   more_is_a_quorum(next, @ready(), @healthy)
+
+  // Each voter of the next configuration has a vote already, or is due one.
   if @voters_are_ready(goal) {
     all_are_a_quorum(@configuration, @ready())
     all_are_a_quorum(next, @ready())
